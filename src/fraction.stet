@@ -23,6 +23,11 @@ pub spec fn Ratio.times(self, other: Ratio) -> Ratio {
 pub spec fn Ratio.equals(self, other: Ratio) -> Bool { @top * other.bottom == other.top * @bottom }
 pub spec fn Ratio.is_below(self, other: Ratio) -> Bool { @top * other.bottom < other.top * @bottom }
 
+pub proof fn equals_compare_alike(a: Ratio, b: Ratio, other: Ratio) {
+  require a.bottom > 0, b.bottom > 0, a.equals(b)
+  claim a.is_below(other) == b.is_below(other) and other.is_below(a) == other.is_below(b)
+}
+
 pub spec fn Fraction.ratio(self) -> Ratio {
   claim result.bottom > 0
 

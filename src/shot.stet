@@ -1,0 +1,12 @@
+// The animated shots, whose frames are what the studio renders.
+
+// Timecodes run out after a day, which is this many frames at the fastest rate.
+pub const max_frames = 24 * 60 * 60 * 60
+
+pub type FrameCount = Int where 0 <= it <= max_frames
+pub type FrameNumber = Int where 0 <= it <= 999_999_999
+
+// `id` is the shot's position among those that the cut list declares.
+pub data Shot { id: Size, first: FrameNumber, last: FrameNumber } where first <= last
+
+pub data Frame { shot: Shot, number: Int }
