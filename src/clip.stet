@@ -1,5 +1,7 @@
 // A clip is a shot under any number of trims, retimes and joins. Its length stays an exact
 // fraction, and so does every position in it.
+part proofs/clip
+
 import ./fraction { Fraction, Ratio }
 import ./playhead { Instant }
 import ./shot { Frame, Shot }

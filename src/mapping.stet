@@ -1,5 +1,5 @@
 // Maps the frames of the final cut to the frames of shots, in place of the old Python mapping.
-import ./clip { Clip, Origin }
+import ./clip as clips { Clip, Origin }
 import ./fraction { Ratio }
 import ./playhead { Instant, Playhead, Ticks }
 import ./shot { Frame, FrameCount, Shot }
@@ -68,6 +68,11 @@ pub fn frames(clip: Clip) -> List<Frame> {
   // **Rounded once.** Each frame is the one that holds the exact position, after every retime.
   claim every tick, frame in result { clip.shows(tick, frame) }
 
+  // No retime runs off either end of a shot.
+  claim every tick, frame in result { frame.exists() } by {
+    clips.origin_is_inside_its_shot(clip, Instant.start_of(tick))
+  }
+
   count = frame_count(clip) else panic("a final cut that's too long is refused when it's read")
   segments = compose(clip, Playhead.new(), Ticks { start: 0, end: count })
   var shown = List<Frame>()
@@ -85,4 +90,17 @@ pub fn frames(clip: Clip) -> List<Frame> {
   }
 
   shown
+}
+
+// **Reversing twice.** A clip that's reversed twice has exactly its original frames, in order.
+pub proof fn reversing_twice_changes_nothing(clip: Clip) {
+  require frames(clip) returns _, frames(clip.reversed().reversed()) returns _
+  claim frames(clip.reversed().reversed()) == frames(clip)
+
+  original = frames(clip)
+  twice = frames(clip.reversed().reversed())
+  prove original.size == twice.size
+  prove every tick in 0..original.size { original[tick] == twice[tick] } by {
+    clips.two_reverses_show_the_same(clip, tick, original[tick], twice[tick])
+  }
 }

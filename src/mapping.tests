@@ -39,3 +39,9 @@ test "only the parts that are sampled are visited" {
   expect numbers(clip.reversed().trimmed(exactly("0"), exactly("4"))) == [3, 2, 1, 3]
   expect frame_count(clip) is none
 }
+
+test "reversing twice restores a clip whose length isn't whole" {
+  clip = footage(1, 10).at_speed(exactly("3"))
+  expect numbers(clip.reversed()) == [10, 7, 4, 1]
+  expect numbers(clip.reversed().reversed()) == [1, 4, 7, 10]
+}

@@ -10,3 +10,5 @@ pub type FrameNumber = Int where 0 <= it <= 999_999_999
 pub data Shot { id: Size, first: FrameNumber, last: FrameNumber } where first <= last
 
 pub data Frame { shot: Shot, number: Int }
+
+pub spec fn Frame.exists(self) -> Bool { @shot.first <= @number <= @shot.last }
