@@ -60,7 +60,7 @@ pub fn Clip.of_shot(shot: Shot) -> Clip {
   Clip { length: Fraction.whole(shot.last - shot.first + 1), content: :footage(shot) }
 }
 
-pub fn Clip.trimmed(self, start: Fraction, end: Fraction) -> Clip {
+pub fn Clip.trimmed(take self, start: Fraction, end: Fraction) -> Clip {
   require not start.is_below(Fraction.whole(0)), start.is_below(end), not @length.is_below(end)
 
   length = end.minus(start)
@@ -73,13 +73,13 @@ pub fn Clip.trimmed(self, start: Fraction, end: Fraction) -> Clip {
   Clip { length, content: :trimmed(Frozen.of(self), start) }
 }
 
-pub fn Clip.at_speed(self, speed: Fraction) -> Clip {
+pub fn Clip.at_speed(take self, speed: Fraction) -> Clip {
   require speed.is_positive()
 
   Clip { length: @length.divided_by(speed), content: :sped(Frozen.of(self), speed) }
 }
 
-pub fn Clip.reversed(self) -> Clip {
+pub fn Clip.reversed(take self) -> Clip {
   Clip { length: @length, content: :reversed(Frozen.of(self)) }
 }
 
@@ -88,7 +88,7 @@ fn Clip.followed_by(self, next: Clip) -> Clip {
 }
 
 // Freezes the picture at frame `at` for `extra` frames, and then carries on from there.
-pub fn Clip.held(self, at: Size, extra: Size) -> Clip {
+pub fn Clip.held(take self, at: Size, extra: Size) -> Clip {
   require Fraction.whole(at).is_below(@length), extra > 0
 
   pause = Fraction.whole(at)
