@@ -61,7 +61,8 @@ pub fn Clip.of_shot(shot: Shot) -> Clip {
 }
 
 pub fn Clip.trimmed(take self, start: Fraction, end: Fraction) -> Clip {
-  require not start.is_below(Fraction.whole(0)), start.is_below(end), not @length.is_below(end)
+  proved require start.ratio().top >= 0, start.ratio().is_below(end.ratio())
+  proved require not @length.ratio().is_below(end.ratio())
 
   length = end.minus(start)
   prove start.ratio().plus(length.ratio()).equals(end.ratio())
@@ -89,7 +90,7 @@ fn Clip.followed_by(self, next: Clip) -> Clip {
 
 // Freezes the picture at frame `at` for `extra` frames, and then carries on from there.
 pub fn Clip.held(take self, at: Size, extra: Size) -> Clip {
-  require Fraction.whole(at).is_below(@length), extra > 0
+  proved require Ratio.whole(at).is_below(@length.ratio()), extra > 0
 
   pause = Fraction.whole(at)
   still = Clip { length: Fraction.whole(extra), content: :still(Frozen.of(self), pause) }
