@@ -1,0 +1,176 @@
+// Reads the text of a cut list, whose format README.md describes. Python reads the timecodes.
+import ./cut_list { CutList, Event, HoldLength, Mistake, Retime, Source, Speed, Trim }
+import ./fraction { Fraction }
+import ./shot { FrameCount, FrameNumber, Shot, max_frames }
+import ./timecode { Timecodes }
+
+// A shot or a sequence, with the timecode of its first frame.
+data Named { source: Source, starts_at: FrameCount }
+
+// The clip lines after `sequence NAME`, or after `final`, which has no name.
+data Block { name: Text?, line: Int, events: List<Event> = [] }
+
+type Parser {
+  cuts: CutList = CutList {},
+  names: Map<Text, Named> = Map(),
+  rate: Text? = none,
+  block: Block? = none,
+  line: Int = 1,
+}
+
+fn Parser.mistake(self, take message: Text) -> Mistake { Mistake { line: @line, message } }
+
+fn Parser.read_rate(edit self, words: [Str]) {
+  if @rate is not none { fail @mistake("the rate is already set") }
+
+  known = Timecodes.rates()
+  if words is [rate] and known.has(rate) {
+    @rate = rate
+  } else {
+    fail @mistake("the rate has to be one of {known.join(", ")}")
+  }
+}
+
+fn Parser.timecode(self, word: Str) -> FrameCount {
+  rate = @rate else fail @mistake("a rate line has to come before any timecode")
+  Timecodes.frames(word, rate) catch e { fail @mistake("{word} isn't a timecode: {e.reason}") }
+}
+
+fn Parser.check_is_new(self, name: Str) {
+  if @names.has(name) { fail @mistake("the name {name} is already used") }
+  if name.chars.any(char => char.is_unsafe_to_print()) {
+    fail @mistake("a name can't have a control character")
+  }
+}
+
+fn parse_shot(id: Size, frames: Str) -> Shot? {
+  (before, after) = frames.cut('-')
+  first = try FrameNumber.of(try before.parse_digits(10))
+  last = try FrameNumber.of(try (try after).parse_digits(10))
+  if first <= last { Shot { id, first, last } } else { none }
+}
+
+fn Parser.read_shot(edit self, words: [Str]) {
+  starts_at = match words {
+    [_, _] => 0
+    [_, _, "at", start] => @timecode(start)
+    else => fail @mistake("expected shot NAME FIRST-LAST [at TIMECODE]")
+  }
+
+  name = words[0]
+  @check_is_new(name)
+  shot = parse_shot(@cuts.shots.size, words[1])
+    else fail @mistake("expected frames such as 1001-1096, in order and of at most nine digits")
+
+  @names[name] = Named { source: :shot(shot.id), starts_at }
+  @cuts.shots.push(shot)
+  @cuts.shot_names.push(name)
+}
+
+fn Parser.trim(self, in_point: Str, out_point: Str, starts_at: FrameCount) -> Trim {
+  start = @timecode(in_point) - starts_at
+  end = @timecode(out_point) - starts_at
+  if start < 0 { fail @mistake("the in point is before the shot starts") }
+  if end <= start { fail @mistake("the out point has to be after the in point") }
+  Trim { start, end }
+}
+
+fn parse_speed(word: Str) -> Speed? { Speed.of(try Fraction.parse(word)) }
+fn parse_hold_length(word: Str) -> HoldLength? { HoldLength.of(try word.parse_digits(10)) }
+
+fn Parser.retimes(self, words: [Str]) -> List<Retime> {
+  var retimes = List<Retime>(), rest = words
+  loop {
+    match rest {
+      [] => return retimes
+      ["reverse", ..] => {
+        retimes.push(:reverse)
+        rest = rest[1..]
+      }
+      ["speed", word, ..] => {
+        speed =
+          parse_speed(word) else fail @mistake("expected a speed above 0, such as 150%, 1.5 or 3/2")
+        retimes.push(:speed(speed))
+        rest = rest[2..]
+      }
+      ["hold", at, "for", word, ..] => {
+        extra = parse_hold_length(word)
+          else fail @mistake("a hold lasts 1 to {max_frames.with_commas()} frames")
+        retimes.push(:hold(@timecode(at), extra))
+        rest = rest[4..]
+      }
+      else =>
+        fail @mistake("expected speed FACTOR, reverse or hold TIMECODE for FRAMES at {rest[0]}")
+    }
+  }
+}
+
+fn Parser.event(self, words: [Str]) -> Event {
+  [name, ..] = words else fail @mistake("expected clip NAME [IN OUT] [RETIME]...")
+  named = @names.get(name) else fail @mistake("no earlier shot or sequence is named {name}")
+
+  var rest = words[1..], trim: Trim? = none
+  if rest is [in_point, ..] and in_point[0].is_digit() {
+    out_point = rest.get(1) else fail @mistake("an in point needs an out point")
+    trim = @trim(in_point, out_point, named.starts_at)
+    rest = rest[2..]
+  }
+
+  Event { line: @line, source: named.source, trim, retimes: @retimes(rest) }
+}
+
+fn Parser.read_clip(edit self, words: [Str]) {
+  event = @event(words)
+  edit block = @block else fail @mistake("a clip belongs under a sequence or final line")
+  block.events.push(event)
+}
+
+fn Parser.start_sequence(edit self, words: [Str]) {
+  [name] = words else fail @mistake("expected sequence NAME")
+  @check_is_new(name)
+  @block = Block { name, line: @line }
+}
+
+fn Parser.start_final(edit self, words: [Str]) {
+  if not words.is_empty() { fail @mistake("expected nothing after final") }
+  if not @cuts.final_cut.is_empty() { fail @mistake("there's already a final cut") }
+  @block = Block { name: none, line: @line }
+}
+
+// A sequence only gets its name here, so it can't contain itself.
+fn Parser.end_block(edit self) {
+  block = @block.take() else return
+  if block.events.is_empty() {
+    fail Mistake { line: block.line, message: "no clips follow this line" }
+  }
+
+  if block.name is some(name) {
+    @names[name] = Named { source: :sequence(@cuts.sequences.size), starts_at: 0 }
+    @cuts.sequences.push(block.events)
+  } else {
+    @cuts.final_cut = block.events
+  }
+}
+
+pub fn parse(text: Str) -> CutList {
+  var parser = Parser {}
+  for index, line in text.trim_prefix("\u{feff}").lines() {
+    parser.line = index + 1
+    words = line.cut('#').0.words().list()
+    keyword = words.first() else continue
+    if keyword != "clip" { parser.end_block() }
+
+    match keyword {
+      "rate" => parser.read_rate(words[1..])
+      "shot" => parser.read_shot(words[1..])
+      "sequence" => parser.start_sequence(words[1..])
+      "final" => parser.start_final(words[1..])
+      "clip" => parser.read_clip(words[1..])
+      else => fail parser.mistake("expected rate, shot, sequence, final or clip")
+    }
+  }
+
+  parser.end_block()
+  if parser.cuts.final_cut.is_empty() { fail parser.mistake("the list ends with no final cut") }
+  parser.cuts
+}

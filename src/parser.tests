@@ -1,0 +1,87 @@
+import ./mapping
+
+const example = """
+  rate 29.97  # Drop-frame skips the labels 00 and 01 at this minute.
+  shot fall 1001-1100 at 00:00:59;20
+
+  sequence dream
+    clip fall 00:00:59;25 00:01:00;02 speed 200% reverse
+  final
+    clip dream hold 00:00:00;01 for 6
+  """
+
+test "every kind of line is read" {
+  text = each(example, "\u{feff}" + example.replace("\n", "\r\n"))
+  fall = Event {
+    line: 5,
+    source: :shot(0),
+    trim: Trim { start: 5, end: 10 },
+    retimes: [:speed(Fraction.whole(2)), :reverse],
+  }
+
+  expect parse(text) == CutList {
+    shots: [Shot { id: 0, first: 1001, last: 1100 }],
+    shot_names: ["fall"],
+    sequences: [[fall]],
+    final_cut: [Event { line: 7, source: :sequence(0), trim: none, retimes: [:hold(1, 6)] }],
+  }
+}
+
+// `lines` start at line 3, and | separates them.
+fn complaint(lines: Str) -> Text {
+  _ = parse("rate 24\nshot a 1-99 at 00:00:01:00\n" + lines.replace("|", "\n")) catch e {
+    return "{e.line}: {e.message}"
+  }
+
+  "accepted"
+}
+
+test "mistakes in the list's structure" {
+  expect complaint("") == "2: the list ends with no final cut"
+  expect complaint("reel 1") == "3: expected rate, shot, sequence, final or clip"
+  expect complaint("clip a") == "3: a clip belongs under a sequence or final line"
+  expect complaint("sequence s|final|clip a") == "3: no clips follow this line"
+  expect complaint("sequence s|clip s") == "4: no earlier shot or sequence is named s"
+  expect complaint("final|clip a|final") == "5: there's already a final cut"
+  expect complaint(each("sequence a", "shot a 1-2")) == "3: the name a is already used"
+}
+
+test "mistakes in rates and shots" {
+  expect complaint("rate 25") == "3: the rate is already set"
+  expect parse("rate 26") fails Mistake {
+    line: 1,
+    message: "the rate has to be one of 23.976, 24, 25, 29.97, 30, 48, 50, 59.94, 60",
+  }
+
+  expect parse("shot a 1-2 at 01:00:00:00") fails Mistake {
+    line: 1,
+    message: "a rate line has to come before any timecode",
+  }
+
+  expect complaint("shot \x1b 1-2") == "3: a name can't have a control character"
+  expect complaint("shot b {each("5", "5-4", "-1-5", "1-1000000000")}")
+    .starts_with("3: expected frames")
+}
+
+test "mistakes in clips" {
+  expect complaint("final|clip a 00:00:01:00") == "4: an in point needs an out point"
+  expect complaint("final|clip a 00:00:00:23 00:00:02:00")
+    == "4: the in point is before the shot starts"
+  expect complaint("final|clip a 00:00:02:00 00:00:02:00")
+    == "4: the out point has to be after the in point"
+  expect complaint("final|clip a 00:00:01:00 00:00:01:24")
+    == "4: 00:00:01:24 isn't a timecode: frames go up to 23 at rate 24"
+  expect complaint("final|clip a speed {each("0", "-1", "1/0")}").starts_with("4: expected a speed")
+  expect complaint("final|clip a hold 00:00:00:00 for 0") == "4: a hold lasts 1 to 5,184,000 frames"
+  expect complaint("final|clip a reverse speed").ends_with("for FRAMES at speed")
+}
+
+test "a damaged list is mapped or refused, with no panic" (changes: [(u8, u8); 2]) {
+  var words = example.replace("\n", " \n ").split(' ').map(word => "{word}")
+  for (target, source) in changes {
+    words[Int(target) % words.size] = words[Int(source) % words.size]
+  }
+
+  clips = parse(words.join(" ")).final_clips() catch _ { return }
+  expect clips.all(clip => not mapping.frames(clip).is_empty())
+}
