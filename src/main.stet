@@ -6,10 +6,12 @@ import io
 import system
 import ./cut_list { CutList, Mistake }
 import ./parser
+import ./render_list
 import ./report
 
 // Works out which frames of each shot to render for a retimed edit.
 type Command =
+  | list(cut_list: cli.File)    // print the ranges of frames to render
   | frames(cut_list: cli.File)  // print what each frame of the final cut shows
 
 Command is cli.Cli
@@ -21,6 +23,11 @@ fn print(text: Str) { io.with_stdout(add => add(text)) }
 // Returns the exit code.
 fn run(command: Command) -> u8 {
   match command {
+    :list(file) => {
+      cuts = read_cut_list(file)
+      print(report.list(render_list.on_screen(cuts.final_clips()), cuts.shot_names))
+      0
+    }
     :frames(file) => {
       cuts = read_cut_list(file)
       print(report.frames(cuts.final_clips(), cuts.shot_names))

@@ -16,6 +16,15 @@ test "each clip of the final cut starts on a whole frame" with scenarios {
   )
 }
 
+test "the list has a line for each shot that's used, in the order declared" with scenarios {
+  lines = [
+    "shot a 1-9", "shot unused 1-9", "shot b 1-3", "final", "clip b", "clip a speed 2", "clip b",
+  ]
+  with_cut_list(lines, () => {
+    expect run_command("list cut") == CommandResult { stdout: "a 1-9x2\nb 1-3\n" }
+  })
+}
+
 test "a mistake or a missing file exits with 2" with scenarios {
   with_cut_list(
     ["rate 24", "shot a 1-3", "final", "clip a", "clip a 00:00:00:00 00:00:00:04"],

@@ -1,6 +1,8 @@
 // The text that each command prints.
 import ./clip { Clip }
+import ./frame_ranges { Range }
 import ./mapping
+import ./shot { Frame }
 
 // A line for each frame of the final cut, counted from 0, with the shot and frame that it shows.
 pub fn frames(clips: [Clip], shot_names: [Text]) -> Text {
@@ -10,4 +12,15 @@ pub fn frames(clips: [Clip], shot_names: [Text]) -> Text {
   }
 
   text
+}
+
+fn shot_line(ranges: [Range], shot_names: [Text]) -> Text {
+  written = ranges.map(range => "{range}").join(",")
+  "{shot_names[ranges[0].shot.id]} {written}\n"
+}
+
+// A line of ranges for each shot that has any of these frames.
+pub fn list(wanted: Set<Frame>, shot_names: [Text]) -> Text {
+  ranges = frame_ranges.of(wanted)
+  ranges.chunks_by(range => range.shot).map(of_shot => shot_line(of_shot, shot_names)).join("")
 }
