@@ -6,13 +6,16 @@ import ./fraction { Fraction, Ratio }
 import ./playhead { Instant }
 import ./shot { Frame, Shot }
 
+// The parts of a hold are joined too, but a viewer sees no cut between them.
+pub type Join = cut | seamless
+
 pub type Content =
   | footage(Shot)
   | trimmed(source: Frozen<Clip>, start: Fraction)
   | sped(source: Frozen<Clip>, speed: Fraction)
   | reversed(source: Frozen<Clip>)
   | still(source: Frozen<Clip>, at: Fraction)
-  | joined(first: Frozen<Clip>, second: Frozen<Clip>)
+  | joined(first: Frozen<Clip>, second: Frozen<Clip>, join: Join)
 
 pub type Clip { pub readonly length: Fraction, pub readonly content: Content }
   claim @length.ratio().top > 0
@@ -28,7 +31,7 @@ pub spec fn Content.can_last(self, length: Ratio) -> Bool {
       speed.ratio().top > 0 and length.times(speed.ratio()).equals(source.length.ratio())
     :reversed(source) => length == source.length.ratio()
     :still(source, at) => at.ratio().top >= 0 and at.ratio().is_below(source.length.ratio())
-    :joined(first, second) => length.equals(first.length.ratio().plus(second.length.ratio()))
+    :joined(first, second, _) => length.equals(first.length.ratio().plus(second.length.ratio()))
   }
 }
 
@@ -42,7 +45,7 @@ pub spec fn Clip.origin_of(self, instant: Instant) -> Origin {
     :sped(source, speed) => source.origin_of(instant.scaled(speed.ratio()))
     :reversed(source) => source.origin_of(instant.mirrored(source.length.ratio()))
     :still(source, at) => source.origin_of(Instant { time: at.ratio(), direction: :forward })
-    :joined(first, second) => if instant.is_before(first.length.ratio()) {
+    :joined(first, second, _) => if instant.is_before(first.length.ratio()) {
       first.origin_of(instant)
     } else {
       second.origin_of(instant.shifted(first.length.ratio().negated()))
@@ -84,8 +87,11 @@ pub fn Clip.reversed(take self) -> Clip {
   Clip { length: @length, content: :reversed(Frozen.of(self)) }
 }
 
-fn Clip.followed_by(self, next: Clip) -> Clip {
-  Clip { length: @length.plus(next.length), content: :joined(Frozen.of(self), Frozen.of(next)) }
+fn Clip.followed_by(self, next: Clip, join: Join) -> Clip {
+  Clip {
+    length: @length.plus(next.length),
+    content: :joined(Frozen.of(self), Frozen.of(next), join),
+  }
 }
 
 // Freezes the picture at frame `at` for `extra` frames, and then carries on from there.
@@ -94,8 +100,9 @@ pub fn Clip.held(take self, at: Size, extra: Size) -> Clip {
 
   pause = Fraction.whole(at)
   still = Clip { length: Fraction.whole(extra), content: :still(Frozen.of(self), pause) }
-  from_pause = still.followed_by(@trimmed(pause, @length))
-  if at == 0 { from_pause } else { @trimmed(Fraction.whole(0), pause).followed_by(from_pause) }
+  from_pause = still.followed_by(@trimmed(pause, @length), :seamless)
+  if at == 0 { return from_pause }
+  @trimmed(Fraction.whole(0), pause).followed_by(from_pause, :seamless)
 }
 
 // Plays the clips one after another. They're joined in halves, so a long sequence stays shallow.
@@ -104,5 +111,5 @@ pub fn Clip.sequence(clips: [Clip]) -> Clip {
 
   if clips is [only] { return only }
   middle = clips.size / 2
-  Clip.sequence(clips[..middle]).followed_by(Clip.sequence(clips[middle..]))
+  Clip.sequence(clips[..middle]).followed_by(Clip.sequence(clips[middle..]), :cut)
 }

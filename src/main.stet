@@ -6,15 +6,21 @@ import io
 import system
 import ./cut_list { CutList, Mistake }
 import ./parser
-import ./render_list
+import ./render_list { RenderList }
 import ./report
+import ./shot { FrameCount }
 
 // Works out which frames of each shot to render for a retimed edit.
 type Command =
-  | list(cut_list: cli.File)    // print the ranges of frames to render
-  | frames(cut_list: cli.File)  // print what each frame of the final cut shows
+  | list(cut_list: cli.File, Options)  // print the ranges of frames to render
+  | frames(cut_list: cli.File)         // print what each frame of the final cut shows
+
+data Options {
+  spare: FrameCount = 8,  // frames of the shot to add on each side of a cut
+}
 
 Command is cli.Cli
+Options is cli.Cli { spare as "--spare N" }
 
 fn read_cut_list(file: cli.File) -> CutList { parser.parse(io.read_text(file.path())) }
 
@@ -23,9 +29,10 @@ fn print(text: Str) { io.with_stdout(add => add(text)) }
 // Returns the exit code.
 fn run(command: Command) -> u8 {
   match command {
-    :list(file) => {
+    :list(file, options) => {
       cuts = read_cut_list(file)
-      print(report.list(render_list.on_screen(cuts.final_clips()), cuts.shot_names))
+      wanted = RenderList(cuts.final_clips(), options.spare)
+      print(report.list(wanted.frames, cuts.shot_names))
       0
     }
     :frames(file) => {

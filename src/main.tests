@@ -25,6 +25,14 @@ test "the list has a line for each shot that's used, in the order declared" with
   })
 }
 
+test "there are 8 spare frames at a cut, unless --spare says otherwise" with scenarios {
+  with_cut_list(["rate 24", "shot a 0-99", "final", "clip a 00:00:01:00 00:00:02:00"], () => {
+    expect run_command("list cut") == CommandResult { stdout: "a 16-55\n" }
+    expect run_command("list cut --spare 0") == CommandResult { stdout: "a 24-47\n" }
+    expect run_command("list cut --spare -1").exit_code == 2
+  })
+}
+
 test "a mistake or a missing file exits with 2" with scenarios {
   with_cut_list(
     ["rate 24", "shot a 1-3", "final", "clip a", "clip a 00:00:00:00 00:00:00:04"],

@@ -1,11 +1,23 @@
 // Maps the frames of the final cut to the frames of shots, in place of the old Python mapping.
-import ./clip as clips { Clip, Origin }
+import ./clip as clips { Clip, Join, Origin }
 import ./fraction { Ratio }
 import ./playhead { Instant, Playhead, Ticks }
 import ./shot { Frame, FrameCount, Shot }
 
+type Side = first | second
+
 // A stretch of the final cut that plays one shot at one speed, with all its retimes combined.
-data Segment { ticks: Ticks, shot: Shot, playhead: Playhead }
+// `route` is the side that it's on of each cut above it. Neighbors with the same route have no cut
+// between them.
+data Segment { ticks: Ticks, shot: Shot, playhead: Playhead, route: List<Side> }
+
+fn Segment.frame_at(self, tick: Int) -> Frame {
+  Frame { shot: @shot, number: @shot.first + @playhead.frame_at(tick) }
+}
+
+fn route_through(route: [Side], join: Join, side: Side) -> List<Side> {
+  if join is :cut { route + [side] } else { route }
+}
 
 spec fn Segment.agrees_with(self, clip: Clip, playhead: Playhead) -> Bool {
   every tick in @ticks.start..@ticks.end {
@@ -22,7 +34,7 @@ spec fn fill_in_order(segments: [Segment], ticks: Ticks) -> Bool {
 }
 
 // Carries the playhead down through the clip's retimes, and splits the ticks at each join.
-fn compose(clip: Clip, playhead: Playhead, ticks: Ticks) -> List<Segment> {
+fn compose(clip: Clip, playhead: Playhead, ticks: Ticks, route: [Side]) -> List<Segment> {
   claim fill_in_order(result, ticks)
   claim every segment in result {
     ticks.start <= segment.ticks.start and segment.ticks.end <= ticks.end
@@ -33,15 +45,16 @@ fn compose(clip: Clip, playhead: Playhead, ticks: Ticks) -> List<Segment> {
   if ticks.start == ticks.end { return [] }
 
   match clip.content {
-    :footage(shot) => [Segment { ticks, shot, playhead: copy playhead }]
-    :trimmed(source, start) => compose(source.value, playhead.shifted(start), ticks)
-    :sped(source, speed) => compose(source.value, playhead.scaled(speed), ticks)
-    :reversed(source) => compose(source.value, playhead.mirrored(source.length), ticks)
-    :still(source, at) => compose(source.value, Playhead.parked(at), ticks)
-    :joined(first, second) => {
+    :footage(shot) => [Segment { ticks, shot, playhead: copy playhead, route: copy route }]
+    :trimmed(source, start) => compose(source.value, playhead.shifted(start), ticks, route)
+    :sped(source, speed) => compose(source.value, playhead.scaled(speed), ticks, route)
+    :reversed(source) => compose(source.value, playhead.mirrored(source.length), ticks, route)
+    :still(source, at) => compose(source.value, Playhead.parked(at), ticks, route)
+    :joined(first, second, join) => {
       (in_first, in_second) = playhead.split(ticks, first.length)
-      of_first = compose(first.value, playhead, in_first)
-      of_second = compose(second.value, playhead.shifted(first.length.negated()), in_second)
+      of_first = compose(first.value, playhead, in_first, route_through(route, join, :first))
+      past_first = playhead.shifted(first.length.negated())
+      of_second = compose(second.value, past_first, in_second, route_through(route, join, :second))
       prove every segment in of_first { segment.agrees_with(clip, playhead) }
       prove every segment in of_second { segment.agrees_with(clip, playhead) }
       if playhead.direction is :forward { of_first + of_second } else { of_second + of_first }
@@ -61,6 +74,11 @@ pub fn frame_count(clip: Clip) -> FrameCount? {
   FrameCount.of(try clip.length.ceiling())
 }
 
+fn segments_of(clip: Clip) -> List<Segment> {
+  count = frame_count(clip) else panic("a final cut that's too long is refused when it's read")
+  compose(clip, Playhead.new(), Ticks { start: 0, end: count }, [])
+}
+
 // Returns what's on screen in each frame that a clip of the final cut fills.
 pub fn frames(clip: Clip) -> List<Frame> {
   claim frame_count(clip) == result.size
@@ -73,8 +91,7 @@ pub fn frames(clip: Clip) -> List<Frame> {
     clips.origin_is_inside_its_shot(clip, Instant.start_of(tick))
   }
 
-  count = frame_count(clip) else panic("a final cut that's too long is refused when it's read")
-  segments = compose(clip, Playhead.new(), Ticks { start: 0, end: count })
+  segments = segments_of(clip)
   var shown = List<Frame>()
   for index, segment in segments {
     invariant shown.size == if index == 0 { 0 } else { segments[index - 1].ticks.end }
@@ -84,8 +101,7 @@ pub fn frames(clip: Clip) -> List<Frame> {
       invariant shown.size == tick
       invariant every done, frame in shown { clip.shows(done, frame) }
 
-      number = segment.shot.first + segment.playhead.frame_at(tick)
-      shown.push(Frame { shot: segment.shot, number })
+      shown.push(segment.frame_at(tick))
     }
   }
 
@@ -103,4 +119,21 @@ pub proof fn reversing_twice_changes_nothing(clip: Clip) {
   prove every tick in 0..original.size { original[tick] == twice[tick] } by {
     clips.two_reverses_show_the_same(clip, tick, original[tick], twice[tick])
   }
+}
+
+// What's on screen from one cut to the next: the lowest and highest of a shot's frames.
+pub data Appearance { shot: Shot, lowest: Int, highest: Int }
+
+// Between cuts a shot never changes direction, so its extremes are at the two ends.
+fn appearance(segments: [Segment]) -> Appearance {
+  first = segments[0]
+  last = segments[segments.size - 1]
+  opening = first.frame_at(first.ticks.start).number
+  closing = last.frame_at(last.ticks.end - 1).number
+  Appearance { shot: first.shot, lowest: min(opening, closing), highest: max(opening, closing) }
+}
+
+pub fn appearances(clip: Clip) -> List<Appearance> {
+  segments = segments_of(clip)
+  segments.chunks_by(segment => segment.route).map(between_cuts => appearance(between_cuts))
 }

@@ -133,3 +133,21 @@ pub fn Plan.cut_list(self) -> CutList {
   cuts.final_cut = planned_events(cuts, @final_cut)
   cuts
 }
+
+// Asks of each frame whether it's shown between two cuts, or is just outside all that's shown
+// there.
+pub fn frames_to_render(cuts: CutList, spare: Int) -> Set<Frame> {
+  var frames = Set<Frame>()
+  watched = watch(cuts)
+  for between_cuts in watched.chunks_by(seen => seen.lines) {
+    shot = between_cuts[0].frame.shot
+    shown = between_cuts.map(seen => seen.frame.number)
+    for number in shot.first..=shot.last {
+      is_outside = shown.all(other => other < number) or shown.all(other => other > number)
+      is_near = shown.any(other => (other - number).abs() <= spare)
+      if shown.has(number) or (is_outside and is_near) { frames.add(Frame { shot, number }) }
+    }
+  }
+
+  frames
+}

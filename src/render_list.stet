@@ -1,8 +1,8 @@
 // Which frames the studio has to render.
 import ./clip as clips { Clip }
 import ./fraction { Ratio }
-import ./mapping
-import ./shot { Frame }
+import ./mapping { Appearance }
+import ./shot { Frame, FrameCount }
 
 // Whether the clip shows `frame` in any frame of the final cut that starts before the clip ends.
 pub spec fn samples(clip: Clip, frame: Frame) -> Bool {
@@ -27,7 +27,7 @@ fn sampled_frames(clip: Clip) -> Set<Frame> {
   Set.of(shown)
 }
 
-pub fn on_screen(final_cut: [Clip]) -> Set<Frame> {
+fn frames_on_screen(final_cut: [Clip]) -> Set<Frame> {
   claim every frame: Frame {
     result.has(frame) == any clip in final_cut { samples(clip, frame) }
   }
@@ -46,4 +46,50 @@ pub fn on_screen(final_cut: [Clip]) -> Set<Frame> {
   }
 
   frames
+}
+
+// Returns up to `count` frames of the shot on each side of an appearance.
+fn spare_frames(appearance: Appearance, count: FrameCount) -> List<Frame> {
+  claim every frame: Frame {
+    result.has(frame)
+      == (frame.shot == appearance.shot
+        and frame.exists()
+        and (0 < appearance.lowest - frame.number <= count
+          or 0 < frame.number - appearance.highest <= count))
+  }
+
+  Appearance { shot, lowest, highest } = appearance
+  shot.frames_between(lowest - count, lowest - 1)
+    + shot.frames_between(highest + 1, highest + count)
+}
+
+// `frames` has those that are on screen and the spare ones.
+pub data RenderList { frames: Set<Frame>, on_screen: Set<Frame> }
+
+pub fn RenderList.new(final_cut: [Clip], spare: FrameCount) -> RenderList {
+  // **Nothing missed.** Every frame that the final cut samples is in the render list.
+  claim every frame: Frame {
+    every clip in final_cut {
+      if samples(clip, frame) { result.frames.has(frame) }
+    }
+  }
+
+  // **Nothing impossible.** The list never asks for a frame that its shot doesn't have.
+  claim every frame in result.frames { frame.exists() }
+
+  claim every frame: Frame {
+    result.on_screen.has(frame) == any clip in final_cut { samples(clip, frame) }
+  }
+
+  claim if spare == 0 {
+    every frame in result.frames { result.on_screen.has(frame) }
+  }
+
+  on_screen = frames_on_screen(final_cut)
+  var frames = on_screen
+  for appearance in final_cut.flat_map(clip => mapping.appearances(clip)) {
+    frames.extend(spare_frames(appearance, spare))
+  }
+
+  RenderList { frames, on_screen }
 }

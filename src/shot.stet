@@ -12,3 +12,21 @@ pub data Shot { id: Size, first: FrameNumber, last: FrameNumber } where first <=
 pub data Frame { shot: Shot, number: Int }
 
 pub spec fn Frame.exists(self) -> Bool { @shot.first <= @number <= @shot.last }
+
+// Returns the frames from `low` to `high` that the shot has.
+pub fn Shot.frames_between(self, low: Int, high: Int) -> List<Frame> {
+  claim every frame: Frame {
+    result.has(frame) == (frame.shot == self and frame.exists() and low <= frame.number <= high)
+  }
+
+  var frames = List<Frame>()
+  for number in max(low, @first)..min(high, @last) + 1 {
+    invariant every frame: Frame {
+      frames.has(frame) == (frame.shot == self and max(low, @first) <= frame.number < number)
+    }
+
+    frames.push(Frame { shot: self, number })
+  }
+
+  frames
+}

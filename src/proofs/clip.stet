@@ -37,7 +37,7 @@ proof fn origins_are_alike(clip: Clip, a: Instant, b: Instant) {
       pause = Instant { time: at.ratio(), direction: :forward }
       origins_are_alike(source.value, pause, pause)
     }
-    :joined(first, second) => {
+    :joined(first, second, _) => {
       offset = first.length.ratio().negated()
       fraction.equals_compare_alike(a.time, b.time, first.length.ratio())
       retimes_keep_alike(a, b, offset)
@@ -133,7 +133,7 @@ pub proof fn origin_is_inside_its_shot(clip: Clip, instant: Instant) {
     :reversed(source) => origin_is_inside_its_shot(source.value, instant.mirrored(length))
     :still(source, at) =>
       origin_is_inside_its_shot(source.value, Instant { time: at.ratio(), direction: :forward })
-    :joined(first, second) => if instant.is_before(first.length.ratio()) {
+    :joined(first, second, _) => if instant.is_before(first.length.ratio()) {
       origin_is_inside_its_shot(first.value, instant)
     } else {
       join_stays_inside(instant, length, first.length.ratio(), second.length.ratio())
