@@ -5,3 +5,5 @@ limits src/main.stet
   may read args
 
 foreign src/timecode sandboxed
+
+foreign src/old_mapping sandboxed

@@ -80,7 +80,8 @@ class Hold:
         return length + self.extra
 
     def source_frame(self, frame, length):
-        return frame if frame < self.at else max(frame - self.extra, self.at)
+        at = min(self.at, length - 1)
+        return frame if frame < at else max(frame - self.extra, at)
 
 
 class Shot:
