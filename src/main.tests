@@ -33,6 +33,45 @@ test "there are 8 spare frames at a cut, unless --spare says otherwise" with sce
   })
 }
 
+test "compare exits with 0 if the lists agree" with scenarios {
+  with_cut_list(["shot a 1-9", "final", "clip a reverse"], () => {
+    stdout = """
+      never rendered, on screen: 0 frames
+      never rendered, spare: 0 frames
+      rendered needlessly: 0 frames
+
+      """
+    expect run_command("compare cut") == CommandResult { stdout }
+  })
+}
+
+// The exact speed is 3, which shows 10, 13, 16 and 19. The old mapping shows 10, 12, 16 and 18.
+test "compare names the frames that were missed or wasted, and exits with 1" with scenarios {
+  with_cut_list(
+    ["rate 24", "shot a 0-99", "final", "clip a 00:00:00:10 00:00:00:20 speed 2 speed 1.5"],
+    () => {
+      stdout = """
+        never rendered, on screen: 1 frame
+          a 13
+        never rendered, spare: 1 frame
+          a 21
+        rendered needlessly: 2 frames
+          a 12,18
+
+        """
+      expect run_command("compare cut --spare 2") == CommandResult { exit_code: 1, stdout }
+    },
+  )
+}
+
+test "a failure of the old mapping stops compare, but not list" with scenarios {
+  with_cut_list(["shot a 1-9", "final", "clip a speed 9000000 speed 1/9000000"], () => {
+    stderr = "retime: the old mapping failed: ValueError: it makes the final cut longer than 5,184,000 frames\n"
+    expect run_command("compare cut") == CommandResult { exit_code: 2, stderr }
+    expect run_command("list cut") == CommandResult { stdout: "a 1-9\n" }
+  })
+}
+
 test "a mistake or a missing file exits with 2" with scenarios {
   with_cut_list(
     ["rate 24", "shot a 1-3", "final", "clip a", "clip a 00:00:00:00 00:00:00:04"],

@@ -64,7 +64,8 @@ fn spare_frames(appearance: Appearance, count: FrameCount) -> List<Frame> {
 }
 
 // `frames` has those that are on screen and the spare ones.
-pub data RenderList { frames: Set<Frame>, on_screen: Set<Frame> }
+pub type RenderList { pub readonly frames: Set<Frame>, pub readonly on_screen: Set<Frame> }
+  claim every frame in @on_screen { @frames.has(frame) }
 
 pub fn RenderList.new(final_cut: [Clip], spare: FrameCount) -> RenderList {
   // **Nothing missed.** Every frame that the final cut samples is in the render list.

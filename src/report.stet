@@ -1,5 +1,6 @@
 // The text that each command prints.
 import ./clip { Clip }
+import ./comparison { Comparison }
 import ./frame_ranges { Range }
 import ./mapping
 import ./shot { Frame }
@@ -23,4 +24,16 @@ fn shot_line(ranges: [Range], shot_names: [Text]) -> Text {
 pub fn list(wanted: Set<Frame>, shot_names: [Text]) -> Text {
   ranges = frame_ranges.of(wanted)
   ranges.chunks_by(range => range.shot).map(of_shot => shot_line(of_shot, shot_names)).join("")
+}
+
+fn section(title: Str, found: Set<Frame>, shot_names: [Text]) -> Text {
+  var text = "{title}: {found.size.with_noun("frame", "frames")}\n"
+  for line in list(found, shot_names).lines() { text.add("  {line}\n") }
+  text
+}
+
+pub fn differences(comparison: Comparison, shot_names: [Text]) -> Text {
+  section("never rendered, on screen", comparison.missed_on_screen, shot_names)
+    + section("never rendered, spare", comparison.missed_spare, shot_names)
+    + section("rendered needlessly", comparison.needless, shot_names)
 }
