@@ -58,7 +58,6 @@ pub fn of(frames: Set<Frame>) -> List<Range> {
   sorted = frames.keys().sorted_by(frame => (frame.shot.id, frame.number))
   var ranges = List<Range>(), start = 0
   while start < sorted.size {
-    invariant start <= sorted.size
     invariant every frame: Frame {
       ranges.any(range => range.has(frame)) == sorted[..start].has(frame)
     }

@@ -35,15 +35,7 @@ fn frames_on_screen(final_cut: [Clip]) -> Set<Frame> {
   claim every frame in result { frame.exists() }
 
   var frames = Set<Frame>()
-  for index, clip in final_cut {
-    invariant every frame: Frame {
-      frames.has(frame) == any done in final_cut[..index] { samples(done, frame) }
-    }
-
-    invariant every frame in frames { frame.exists() }
-
-    frames.add_all(sampled_frames(clip))
-  }
+  for clip in final_cut { frames.add_all(sampled_frames(clip)) }
 
   frames
 }

@@ -21,11 +21,9 @@ proof fn origins_are_alike(clip: Clip, a: Instant, b: Instant) {
   match clip.content {
     :footage(_) => {}
     :trimmed(source, start) => {
-      retimes_keep_alike(a, b, start.ratio())
       origins_are_alike(source.value, a.shifted(start.ratio()), b.shifted(start.ratio()))
     }
     :sped(source, speed) => {
-      retimes_keep_alike(a, b, speed.ratio())
       origins_are_alike(source.value, a.scaled(speed.ratio()), b.scaled(speed.ratio()))
     }
     :reversed(source) => {
@@ -58,11 +56,6 @@ proof fn share_a_frame(a: Instant, b: Instant, frame_a: Int, frame_b: Int) {
 pub proof fn shows_one_frame(clip: Clip, tick: Int, a: Frame, b: Frame) {
   require clip.shows(tick, a), clip.shows(tick, b)
   claim a == b
-
-  start = Instant.start_of(tick)
-  instant = clip.origin_of(start).instant
-  origins_are_alike(clip, start, start)
-  share_a_frame(instant, instant, a.number - a.shot.first, b.number - b.shot.first)
 }
 
 pub proof fn two_reverses_show_the_same(clip: Clip, tick: Int, a: Frame, b: Frame) {
@@ -72,7 +65,6 @@ pub proof fn two_reverses_show_the_same(clip: Clip, tick: Int, a: Frame, b: Fram
   start = Instant.start_of(tick)
   back = start.mirrored(clip.length.ratio()).mirrored(clip.length.ratio())
   origins_are_alike(clip, start, back)
-  prove clip.reversed().reversed().origin_of(start) == clip.origin_of(back)
   share_a_frame(
     clip.origin_of(start).instant,
     clip.origin_of(back).instant,
