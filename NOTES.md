@@ -12,3 +12,15 @@
 4. We're never asked to render a frame that a shot doesn't have.
 5. The render list has the spare frames at each cut, and no other frame that isn't on screen.
 6. The comparison names every frame that's in only one of the two lists, and no other.
+
+## Other rules
+- Each clip of the final cut starts on a whole frame, and fills every frame that starts before it ends. Inside a sequence nothing is rounded, so a join can fall between two frames.
+- If a sequence ends partway through a frame, an out point just after that frame means its end. A later out point, or a hold past the end of its clip, is refused, even if the old mapping's rounding made room for it.
+- A cut is any change from one clip line to another, at any depth, and the two ends of the final cut. A hold isn't a cut.
+- Spare frames go below the lowest and above the highest frame that's shown between two cuts, and stop at the ends of the shot. The gaps that a fast clip skips aren't filled.
+- A clip that's too brief to be sampled gets no frames, not even spare ones.
+- Shots are listed in the order that they're declared, and one with no frames is left out.
+- A name is one word, and has to be declared before it's used. A cut list has one rate.
+- A speed is above 0, and is taken as written, so 33.33% isn't 1/3.
+- Frame numbers run from 0 to 999,999,999. The final cut, a hold and `--spare` are each at most 5,184,000 frames, which is the day that timecodes can count at 60 a second.
+- The old mapping samples the same instant and adds spare frames by the same rule, so each difference comes from its rounding or its floating point. If it fails, `compare` exits with 2.

@@ -5,8 +5,8 @@ shot wave 1001-1024
 
 sequence flashback
   clip chase 01:00:01:00 01:00:03:00 speed 200%
-  clip fall reverse speed 3/2
+  clip fall reverse speed 4/3
 
 final
   clip wave hold 00:00:00:12 for 6
-  clip flashback speed 3/4
+  clip flashback speed 1.5
