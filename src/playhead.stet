@@ -6,6 +6,8 @@ import ./fraction { Fraction, Ratio }
 pub type Direction = forward | backward
 
 pub fn Direction.opposite(self) -> Direction {
+  claim result != self
+
   if self is :forward { :backward } else { :forward }
 }
 
