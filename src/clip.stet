@@ -1,6 +1,6 @@
 // A clip is a shot under any number of trims, retimes and joins. Its length stays an exact
 // fraction, and so does every position in it.
-part proofs/clip
+part proofs/clip, proofs/held
 
 import ./fraction { Fraction, Ratio }
 import ./playhead { Instant }
@@ -37,7 +37,8 @@ pub spec fn Content.can_last(self, length: Ratio) -> Bool {
 
 pub spec data Origin { shot: Shot, instant: Instant }
 
-// What the retimes mean: follows one instant down through all of them, with no rounding.
+// Follows one instant down to its shot, with no rounding. What each retime means is claimed below,
+// on the function that makes it.
 pub spec fn Clip.origin_of(self, instant: Instant) -> Origin {
   match @content {
     :footage(shot) => Origin { shot, instant }
@@ -59,13 +60,39 @@ pub spec fn Clip.shows(self, tick: Int, frame: Frame) -> Bool {
   frame.shot == origin.shot and origin.instant.is_in_frame(frame.number - origin.shot.first)
 }
 
+// Whether two instants are the same, however their times are written.
+pub spec fn are_alike(a: Instant, b: Instant) -> Bool {
+  a.time.bottom > 0 and b.time.bottom > 0 and a.time.equals(b.time) and a.direction == b.direction
+}
+
+pub spec fn is_from_start(instant: Instant) -> Bool {
+  instant.time.bottom > 0 and not instant.is_before(Ratio.whole(0))
+}
+
+pub spec fn is_inside(instant: Instant, length: Ratio) -> Bool {
+  is_from_start(instant) and instant.is_before(length)
+}
+
+// Whether this clip, at `instant`, is at just the same point as `source` is at `in_source`.
+pub spec fn Clip.plays(self, instant: Instant, source: Clip, in_source: Instant) -> Bool {
+  (here, there) = (@origin_of(instant), source.origin_of(in_source))
+  here.shot == there.shot and are_alike(here.instant, there.instant)
+}
+
 pub fn Clip.of_shot(shot: Shot) -> Clip {
+  claim result.length.ratio() == Ratio.whole(shot.last - shot.first + 1)
+  claim every instant: Instant { result.origin_of(instant) == Origin { shot, instant } }
+
   Clip { length: Fraction.whole(shot.last - shot.first + 1), content: :footage(shot) }
 }
 
 pub fn Clip.trimmed(take self, start: Fraction, end: Fraction) -> Clip {
   proved require start.ratio().top >= 0, start.ratio().is_below(end.ratio())
   proved require not @length.ratio().is_below(end.ratio())
+  claim result.length.ratio().equals(end.ratio().minus(start.ratio()))
+  claim every instant: Instant {
+    result.origin_of(instant) == (old self).origin_of(instant.shifted(start.ratio()))
+  }
 
   length = end.minus(start)
   prove start.ratio().plus(length.ratio()).equals(end.ratio())
@@ -79,15 +106,26 @@ pub fn Clip.trimmed(take self, start: Fraction, end: Fraction) -> Clip {
 
 pub fn Clip.at_speed(take self, speed: Fraction) -> Clip {
   require speed.is_positive()
+  claim result.length.ratio().times(speed.ratio()).equals(old @length.ratio())
+  claim every instant: Instant {
+    result.origin_of(instant) == (old self).origin_of(instant.scaled(speed.ratio()))
+  }
 
   Clip { length: @length.divided_by(speed), content: :sped(Frozen.of(self), speed) }
 }
 
 pub fn Clip.reversed(take self) -> Clip {
+  claim result.length == old @length
+  claim every instant: Instant {
+    result.origin_of(instant) == (old self).origin_of(instant.mirrored(old @length.ratio()))
+  }
+
   Clip { length: @length, content: :reversed(Frozen.of(self)) }
 }
 
 fn Clip.followed_by(self, next: Clip, join: Join) -> Clip {
+  claim result.is_join_of(self, next, join)
+
   Clip {
     length: @length.plus(next.length),
     content: :joined(Frozen.of(self), Frozen.of(next), join),
@@ -95,14 +133,24 @@ fn Clip.followed_by(self, next: Clip, join: Join) -> Clip {
 }
 
 // Freezes the picture at frame `at` for `extra` frames, and then carries on from there.
-pub fn Clip.held(take self, at: Size, extra: Size) -> Clip {
+pub fn Clip.held(self, at: Size, extra: Size) -> Clip {
   proved require Ratio.whole(at).is_below(@length.ratio()), extra > 0
+  claim result.length.ratio().equals(@length.ratio().plus(Ratio.whole(extra)))
+  claim every instant: Instant {
+    if is_from_start(instant) { result.plays(instant, self, instant.without_hold(at, extra)) }
+  }
 
   pause = Fraction.whole(at)
   still = Clip { length: Fraction.whole(extra), content: :still(Frozen.of(self), pause) }
-  from_pause = still.followed_by(@trimmed(pause, @length), :seamless)
+  rest = @trimmed(pause, @length)
+  from_pause = still.followed_by(rest, :seamless)
+  proof pause_then_rest(self, at, extra, still, rest, from_pause)
   if at == 0 { return from_pause }
-  @trimmed(Fraction.whole(0), pause).followed_by(from_pause, :seamless)
+
+  opening = @trimmed(Fraction.whole(0), pause)
+  held = opening.followed_by(from_pause, :seamless)
+  proof opening_then_pause(self, at, extra, opening, from_pause, held)
+  held
 }
 
 // Plays the clips one after another. They're joined in halves, so a long sequence stays shallow.
@@ -112,4 +160,54 @@ pub fn Clip.sequence(clips: [Clip]) -> Clip {
   if clips is [only] { return only }
   middle = clips.size / 2
   Clip.sequence(clips[..middle]).followed_by(Clip.sequence(clips[middle..]), :cut)
+}
+
+// The claims above share their arithmetic with `origin_of`. These say what a viewer sees, in whole
+// frames, so that a slip in that arithmetic can't hide.
+
+pub proof fn a_shot_plays_each_frame_in_turn(shot: Shot, tick: Size, frame: Frame) {
+  require frame.shot == shot
+  claim Clip.of_shot(shot).shows(tick, frame) == (frame.number == shot.first + tick)
+}
+
+pub proof fn a_reversed_shot_plays_from_its_last_frame(shot: Shot, tick: Size, frame: Frame) {
+  require frame.shot == shot
+  claim Clip.of_shot(shot).reversed().shows(tick, frame) == (frame.number == shot.last - tick)
+}
+
+pub proof fn a_speed_steps_through_a_shot(shot: Shot, speed: Fraction, tick: Size, frame: Frame) {
+  require frame.shot == shot, speed.is_positive(), Clip.of_shot(shot).at_speed(speed) returns _
+  claim Clip.of_shot(shot).at_speed(speed).shows(tick, frame)
+    == (frame.number == shot.first + tick * speed.ratio().top / speed.ratio().bottom)
+
+  forward_rounds_down(Instant.start_of(tick).scaled(speed.ratio()), frame.number - shot.first)
+}
+
+pub proof fn a_trim_opens_on_its_in_point(
+  clip: Clip,
+  start: Size,
+  end: Fraction,
+  tick: Size,
+  frame: Frame,
+) {
+  require Ratio.whole(start).is_below(end.ratio()), not clip.length.ratio().is_below(end.ratio())
+  require clip.trimmed(Fraction.whole(start), end) returns _
+  claim clip.trimmed(Fraction.whole(start), end).shows(tick, frame)
+    == clip.shows(start + tick, frame)
+}
+
+pub proof fn a_hold_repeats_its_own_frame(
+  clip: Clip,
+  at: Size,
+  extra: Size,
+  tick: Size,
+  frame: Frame,
+) {
+  require Ratio.whole(at).is_below(clip.length.ratio()), extra > 0, clip.held(at, extra) returns _
+
+  spec before_hold = if tick < at { tick } else { max(at, tick - extra) }
+  claim clip.held(at, extra).shows(tick, frame) == clip.shows(before_hold, frame)
+
+  prove Instant.start_of(tick).without_hold(at, extra) == Instant.start_of(before_hold)
+  shows_what_it_plays(clip.held(at, extra), tick, clip, before_hold, frame)
 }

@@ -39,6 +39,16 @@ pub spec fn Instant.mirrored(self, length: Ratio) -> Instant {
   Instant { time: length.minus(@time), direction: @direction.opposite() }
 }
 
+// Where this instant was, before frame `at` was held for `extra` more frames.
+pub spec fn Instant.without_hold(self, at: Int, extra: Int) -> Instant {
+  if @is_before(Ratio.whole(at)) { return self }
+  if @is_before(Ratio.whole(at + extra)) {
+    Instant.start_of(at)
+  } else {
+    @shifted(Ratio.whole(-extra))
+  }
+}
+
 // A *tick* is a frame of the final cut. At each, the time is (origin + tick * step) / denominator.
 pub type Playhead {
   origin: Integer,

@@ -1,10 +1,6 @@
 // Why a clip samples one frame at a time, stays inside its shots and survives two reverses.
 part of clip
 
-spec fn are_alike(a: Instant, b: Instant) -> Bool {
-  a.time.bottom > 0 and b.time.bottom > 0 and a.time.equals(b.time) and a.direction == b.direction
-}
-
 proof fn retimes_keep_alike(a: Instant, b: Instant, amount: Ratio) {
   require are_alike(a, b), amount.bottom > 0
   claim are_alike(a.shifted(amount), b.shifted(amount))
@@ -45,12 +41,19 @@ proof fn origins_are_alike(clip: Clip, a: Instant, b: Instant) {
   }
 }
 
+proof fn alike_in_frame(a: Instant, b: Instant, frame: Int) {
+  require are_alike(a, b)
+  claim a.is_in_frame(frame) == b.is_in_frame(frame)
+
+  fraction.equals_compare_alike(a.time, b.time, Ratio.whole(frame))
+  fraction.equals_compare_alike(a.time, b.time, Ratio.whole(frame + 1))
+}
+
 proof fn share_a_frame(a: Instant, b: Instant, frame_a: Int, frame_b: Int) {
   require are_alike(a, b), a.is_in_frame(frame_a), b.is_in_frame(frame_b)
   claim frame_a == frame_b
 
-  fraction.equals_compare_alike(a.time, b.time, Ratio.whole(frame_a))
-  fraction.equals_compare_alike(a.time, b.time, Ratio.whole(frame_a + 1))
+  alike_in_frame(a, b, frame_a)
 }
 
 pub proof fn shows_one_frame(clip: Clip, tick: Int, a: Frame, b: Frame) {
@@ -71,10 +74,6 @@ pub proof fn two_reverses_show_the_same(clip: Clip, tick: Int, a: Frame, b: Fram
     a.number - a.shot.first,
     b.number - b.shot.first,
   )
-}
-
-pub spec fn is_inside(instant: Instant, length: Ratio) -> Bool {
-  instant.time.bottom > 0 and not instant.is_before(Ratio.whole(0)) and instant.is_before(length)
 }
 
 proof fn is_before_later_times(instant: Instant, time: Ratio, later: Ratio) {
@@ -132,4 +131,47 @@ pub proof fn origin_is_inside_its_shot(clip: Clip, instant: Instant) {
       origin_is_inside_its_shot(second.value, instant.shifted(first.length.ratio().negated()))
     }
   }
+}
+
+spec fn Clip.is_join_of(self, first: Clip, second: Clip, join: Join) -> Bool {
+  @content is :joined(a, b, how) and a.value == first and b.value == second and how == join
+}
+
+proof fn alike_is_transitive(a: Instant, b: Instant, c: Instant) {
+  require are_alike(a, b), are_alike(b, c)
+  claim are_alike(a, c)
+}
+
+proof fn plays_is_transitive(
+  a: Clip,
+  in_a: Instant,
+  b: Clip,
+  in_b: Instant,
+  c: Clip,
+  in_c: Instant,
+) {
+  require a.plays(in_a, b, in_b), b.plays(in_b, c, in_c)
+  claim a.plays(in_a, c, in_c)
+
+  alike_is_transitive(
+    a.origin_of(in_a).instant,
+    b.origin_of(in_b).instant,
+    c.origin_of(in_c).instant,
+  )
+}
+
+proof fn forward_rounds_down(instant: Instant, frame: Int) {
+  require instant.direction is :forward, instant.time.top >= 0, instant.time.bottom > 0
+  claim instant.is_in_frame(frame) == (frame == instant.time.top / instant.time.bottom)
+}
+
+proof fn shows_what_it_plays(clip: Clip, tick: Int, source: Clip, source_tick: Int, frame: Frame) {
+  require clip.plays(Instant.start_of(tick), source, Instant.start_of(source_tick))
+  claim clip.shows(tick, frame) == source.shows(source_tick, frame)
+
+  alike_in_frame(
+    clip.origin_of(Instant.start_of(tick)).instant,
+    source.origin_of(Instant.start_of(source_tick)).instant,
+    frame.number - frame.shot.first,
+  )
 }
