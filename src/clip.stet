@@ -1,6 +1,6 @@
 // A clip is a shot under any number of trims, retimes and joins. Its length stays an exact
 // fraction, and so does every position in it.
-part proofs/clip, proofs/held
+part proofs/clip, proofs/held, proofs/sequence
 
 import ./fraction { Fraction, Ratio }
 import ./playhead { Instant }
@@ -153,13 +153,39 @@ pub fn Clip.held(self, at: Size, extra: Size) -> Clip {
   held
 }
 
+pub spec fn total_length(clips: [Clip]) -> Ratio {
+  claim result.bottom > 0 and result.top >= 0
+
+  last = clips.last() else return Ratio.whole(0)
+  total_length(clips[..clips.size - 1]).plus(last.length.ratio())
+}
+
+// Whether each of the clips plays in full, from just when those before it have ended.
+pub spec fn Clip.is_sequence_of(self, clips: [Clip]) -> Bool {
+  @length.ratio().equals(total_length(clips)) and every index in 0..clips.size {
+    every instant: Instant {
+      if is_inside(instant, clips[index].length.ratio()) {
+        @plays(instant.shifted(total_length(clips[..index])), clips[index], instant)
+      }
+    }
+  }
+}
+
 // Plays the clips one after another. They're joined in halves, so a long sequence stays shallow.
 pub fn Clip.sequence(clips: [Clip]) -> Clip {
   require not clips.is_empty()
+  claim result.is_sequence_of(clips)
 
-  if clips is [only] { return only }
+  if clips is [only] {
+    proof one_clip_is_a_sequence(clips)
+    return only
+  }
+
   middle = clips.size / 2
-  Clip.sequence(clips[..middle]).followed_by(Clip.sequence(clips[middle..]), :cut)
+  (first, second) = (Clip.sequence(clips[..middle]), Clip.sequence(clips[middle..]))
+  joined = first.followed_by(second, :cut)
+  proof halves_make_a_sequence(clips, middle, first, second, joined)
+  joined
 }
 
 // The claims above share their arithmetic with `origin_of`. These say what a viewer sees, in whole
