@@ -35,21 +35,36 @@ pub spec fn Content.can_last(self, length: Ratio) -> Bool {
   }
 }
 
-pub spec data Origin { shot: Shot, instant: Instant }
+pub type Side = first | second
+
+// `route` is the side that the instant is on of each cut above it, outermost first. So it says
+// which clip line is playing, at every depth.
+pub spec data Origin { shot: Shot, instant: Instant, route: List<Side> }
+
+pub spec fn Origin.under(self, outer: [Side]) -> Origin { Origin { ..self, route: outer + @route } }
+
+pub spec fn Origin.is_like(self, other: Origin) -> Bool {
+  @shot == other.shot and @route == other.route and are_alike(@instant, other.instant)
+}
+
+pub spec fn Join.route_to(self, side: Side) -> [Side] {
+  if self is :cut { [side] } else { [] }
+}
 
 // Follows one instant down to its shot, with no rounding. What each retime means is claimed below,
 // on the function that makes it.
 pub spec fn Clip.origin_of(self, instant: Instant) -> Origin {
   match @content {
-    :footage(shot) => Origin { shot, instant }
+    :footage(shot) => Origin { shot, instant, route: [] }
     :trimmed(source, start) => source.origin_of(instant.shifted(start.ratio()))
     :sped(source, speed) => source.origin_of(instant.scaled(speed.ratio()))
     :reversed(source) => source.origin_of(instant.mirrored(source.length.ratio()))
     :still(source, at) => source.origin_of(Instant { time: at.ratio(), direction: :forward })
-    :joined(first, second, _) => if instant.is_before(first.length.ratio()) {
-      first.origin_of(instant)
+    :joined(first, second, join) => if instant.is_before(first.length.ratio()) {
+      first.origin_of(instant).under(join.route_to(:first))
     } else {
-      second.origin_of(instant.shifted(first.length.ratio().negated()))
+      in_second = instant.shifted(first.length.ratio().negated())
+      second.origin_of(in_second).under(join.route_to(:second))
     }
   }
 }
@@ -75,13 +90,14 @@ pub spec fn is_inside(instant: Instant, length: Ratio) -> Bool {
 
 // Whether this clip, at `instant`, is at just the same point as `source` is at `in_source`.
 pub spec fn Clip.plays(self, instant: Instant, source: Clip, in_source: Instant) -> Bool {
-  (here, there) = (@origin_of(instant), source.origin_of(in_source))
-  here.shot == there.shot and are_alike(here.instant, there.instant)
+  @origin_of(instant).is_like(source.origin_of(in_source))
 }
 
 pub fn Clip.of_shot(shot: Shot) -> Clip {
   claim result.length.ratio() == Ratio.whole(shot.last - shot.first + 1)
-  claim every instant: Instant { result.origin_of(instant) == Origin { shot, instant } }
+  claim every instant: Instant {
+    result.origin_of(instant) == Origin { shot, instant, route: [] }
+  }
 
   Clip { length: Fraction.whole(shot.last - shot.first + 1), content: :footage(shot) }
 }
@@ -160,13 +176,32 @@ pub spec fn total_length(clips: [Clip]) -> Ratio {
   total_length(clips[..clips.size - 1]).plus(last.length.ratio())
 }
 
+// The route to one of `count` clips that are joined in halves.
+pub spec fn route_to(index: Int, count: Int) -> [Side] {
+  decreases count
+
+  if count <= 1 { return [] }
+  middle = count / 2
+  if index < middle {
+    [Side.first] + route_to(index, middle)
+  } else {
+    [Side.second] + route_to(index - middle, count - middle)
+  }
+}
+
+// Whether this clip is just where `clips[index]` is at `instant`, after the clips before that one.
+pub spec fn Clip.plays_in_turn(self, clips: [Clip], index: Int, instant: Instant) -> Bool {
+  require 0 <= index < clips.size
+
+  in_clip = clips[index].origin_of(instant).under(route_to(index, clips.size))
+  @origin_of(instant.shifted(total_length(clips[..index]))).is_like(in_clip)
+}
+
 // Whether each of the clips plays in full, from just when those before it have ended.
 pub spec fn Clip.is_sequence_of(self, clips: [Clip]) -> Bool {
   @length.ratio().equals(total_length(clips)) and every index in 0..clips.size {
     every instant: Instant {
-      if is_inside(instant, clips[index].length.ratio()) {
-        @plays(instant.shifted(total_length(clips[..index])), clips[index], instant)
-      }
+      if is_inside(instant, clips[index].length.ratio()) { @plays_in_turn(clips, index, instant) }
     }
   }
 }
@@ -186,6 +221,30 @@ pub fn Clip.sequence(clips: [Clip]) -> Clip {
   joined = first.followed_by(second, :cut)
   proof halves_make_a_sequence(clips, middle, first, second, joined)
   joined
+}
+
+// Each of a sequence's clips has routes of its own, so there's a cut wherever two of them meet,
+// even if they play the same shot. The cuts inside a clip are kept, and none is added.
+pub proof fn each_clip_has_its_own_routes(count: Int, a: Int, in_a: [Side], b: Int, in_b: [Side]) {
+  require 0 <= a < count, 0 <= b < count
+  decreases count
+  claim (route_to(a, count) + in_a == route_to(b, count) + in_b) == (a == b and in_a == in_b)
+
+  middle = count / 2
+  if count > 1 {
+    (route_a, route_b) = (route_to(a, count) + in_a, route_to(b, count) + in_b)
+    if a < middle and b < middle {
+      each_clip_has_its_own_routes(middle, a, in_a, b, in_b)
+      prove route_a[1..] == route_to(a, middle) + in_a
+        and route_b[1..] == route_to(b, middle) + in_b
+    } else if a >= middle and b >= middle {
+      each_clip_has_its_own_routes(count - middle, a - middle, in_a, b - middle, in_b)
+      prove route_a[1..] == route_to(a - middle, count - middle) + in_a
+        and route_b[1..] == route_to(b - middle, count - middle) + in_b
+    } else {
+      prove route_a[0] != route_b[0]
+    }
+  }
 }
 
 // The claims above share their arithmetic with `origin_of`. These say what a viewer sees, in whole

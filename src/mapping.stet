@@ -1,14 +1,11 @@
 // Maps the frames of the final cut to the frames of shots, in place of the old Python mapping.
-import ./clip as clips { Clip, Join, Origin }
+import ./clip as clips { Clip, Join, Origin, Side }
 import ./fraction { Ratio }
 import ./playhead { Instant, Playhead, Ticks }
 import ./shot { Frame, FrameCount, Shot }
 
-type Side = first | second
-
 // A stretch of the final cut that plays one shot at one speed, with all its retimes combined.
-// `route` is the side that it's on of each cut above it. Neighbors with the same route have no cut
-// between them.
+// Neighbors with the same route have no cut between them.
 data Segment { ticks: Ticks, shot: Shot, playhead: Playhead, route: List<Side> }
 
 fn Segment.frame_at(self, tick: Int) -> Frame {
@@ -16,12 +13,15 @@ fn Segment.frame_at(self, tick: Int) -> Frame {
 }
 
 fn route_through(route: [Side], join: Join, side: Side) -> List<Side> {
+  claim result == route + join.route_to(side)
+
   if join is :cut { route + [side] } else { route }
 }
 
-spec fn Segment.agrees_with(self, clip: Clip, playhead: Playhead) -> Bool {
+spec fn Segment.agrees_with(self, clip: Clip, playhead: Playhead, outer: [Side]) -> Bool {
   every tick in @ticks.start..@ticks.end {
-    clip.origin_of(playhead.at(tick)) == Origin { shot: @shot, instant: @playhead.at(tick) }
+    clip.origin_of(playhead.at(tick)).under(outer)
+      == Origin { shot: @shot, instant: @playhead.at(tick), route: @route }
   }
 }
 
@@ -37,10 +37,10 @@ spec fn fill_in_order(segments: [Segment], ticks: Ticks) -> Bool {
 fn compose(clip: Clip, playhead: Playhead, ticks: Ticks, route: [Side]) -> List<Segment> {
   claim fill_in_order(result, ticks)
   claim every segment in result {
-    ticks.start <= segment.ticks.start and segment.ticks.end <= ticks.end
+    ticks.start <= segment.ticks.start < segment.ticks.end <= ticks.end
   }
 
-  claim every segment in result { segment.agrees_with(clip, playhead) }
+  claim every segment in result { segment.agrees_with(clip, playhead, route) }
 
   if ticks.start == ticks.end { return [] }
 
@@ -57,8 +57,8 @@ fn compose(clip: Clip, playhead: Playhead, ticks: Ticks, route: [Side]) -> List<
       of_second = compose(second.value, past_first, in_second, route_through(route, join, :second))
 
       // Each side's segments only cover ticks at which the whole clip is on that side.
-      prove every segment in of_first { segment.agrees_with(clip, playhead) }
-      prove every segment in of_second { segment.agrees_with(clip, playhead) }
+      prove every segment in of_first { segment.agrees_with(clip, playhead, route) }
+      prove every segment in of_second { segment.agrees_with(clip, playhead, route) }
 
       if playhead.direction is :forward { of_first + of_second } else { of_second + of_first }
     }

@@ -11,8 +11,7 @@ proof fn retimes_keep_alike(a: Instant, b: Instant, amount: Ratio) {
 // It doesn't matter whether a time is written as 1/2 or 2/4.
 proof fn origins_are_alike(clip: Clip, a: Instant, b: Instant) {
   require are_alike(a, b)
-  claim clip.origin_of(a).shot == clip.origin_of(b).shot
-  claim are_alike(clip.origin_of(a).instant, clip.origin_of(b).instant)
+  claim clip.plays(a, clip, b)
 
   match clip.content {
     :footage(_) => {}

@@ -30,9 +30,7 @@ proof fn one_clip_is_a_sequence(clips: [Clip]) {
   prove total_length(clips[..0]) == Ratio.whole(0)
   prove total_length(clips) == clips[0].length.ratio()
   prove every instant: Instant {
-    if is_from_start(instant) {
-      clips[0].plays(instant.shifted(Ratio.whole(0)), clips[0], instant)
-    }
+    if is_from_start(instant) { clips[0].plays_in_turn(clips, 0, instant) }
   } by {
     origins_are_alike(clips[0], instant, instant)
   }
@@ -82,7 +80,7 @@ proof fn halves_make_a_sequence(
   second: Clip,
   joined: Clip,
 ) {
-  require 0 < middle < clips.size, joined.is_join_of(first, second, :cut)
+  require 0 < middle == clips.size / 2, joined.is_join_of(first, second, :cut)
   require first.is_sequence_of(clips[..middle]), second.is_sequence_of(clips[middle..])
   claim joined.is_sequence_of(clips)
 
@@ -97,7 +95,7 @@ proof fn halves_make_a_sequence(
   prove every index in 0..clips.size {
     every instant: Instant {
       if is_inside(instant, clips[index].length.ratio()) {
-        joined.plays(instant.shifted(total_length(clips[..index])), clips[index], instant)
+        joined.plays_in_turn(clips, index, instant)
       }
     }
   } by {
@@ -118,14 +116,14 @@ proof fn plays_in_first_half(
   index: Int,
   instant: Instant,
 ) {
-  require 0 <= index < middle < clips.size, is_inside(instant, clips[index].length.ratio())
+  require 0 <= index < middle == clips.size / 2, is_inside(instant, clips[index].length.ratio())
   require joined.is_join_of(first, second, :cut), first.is_sequence_of(clips[..middle])
-  claim joined.plays(instant.shifted(total_length(clips[..index])), clips[index], instant)
+  claim joined.plays_in_turn(clips, index, instant)
 
   prove clips[..middle][..index] == clips[..index] and clips[..middle][index] == clips[index]
 
   stays_inside_its_sequence(clips[..middle], index, instant, first.length.ratio())
-  prove first.plays(instant.shifted(total_length(clips[..index])), clips[index], instant)
+  prove first.plays_in_turn(clips[..middle], index, instant)
 }
 
 proof fn plays_in_second_half(
@@ -137,10 +135,11 @@ proof fn plays_in_second_half(
   index: Int,
   instant: Instant,
 ) {
-  require 0 < middle <= index < clips.size, is_inside(instant, clips[index].length.ratio())
+  require 0 < middle <= index < clips.size, middle == clips.size / 2
+  require is_inside(instant, clips[index].length.ratio())
   require joined.is_join_of(first, second, :cut), second.is_sequence_of(clips[middle..])
   require first.length.ratio().equals(total_length(clips[..middle]))
-  claim joined.plays(instant.shifted(total_length(clips[..index])), clips[index], instant)
+  claim joined.plays_in_turn(clips, index, instant)
 
   start = total_length(clips[middle..][..index - middle])
   prove clips[..index][..middle] == clips[..middle]
@@ -150,7 +149,11 @@ proof fn plays_in_second_half(
   stays_inside_its_sequence(clips[middle..], index - middle, instant, second.length.ratio())
   moved_past_the_first(instant, start, total_length(clips[..middle]), first.length.ratio())
   in_second = instant.shifted(total_length(clips[..index])).shifted(first.length.ratio().negated())
-  prove second.plays(instant.shifted(start), clips[index], instant)
+  prove second.plays_in_turn(clips[middle..], index - middle, instant)
   origins_are_alike(second, in_second, instant.shifted(start))
-  plays_is_transitive(second, in_second, second, instant.shifted(start), clips[index], instant)
+  alike_is_transitive(
+    second.origin_of(in_second).instant,
+    second.origin_of(instant.shifted(start)).instant,
+    clips[index].origin_of(instant).instant,
+  )
 }
