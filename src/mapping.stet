@@ -1,4 +1,6 @@
 // Maps the frames of the final cut to the frames of shots, in place of the old Python mapping.
+part proofs/mapping
+
 import ./clip as clips { Clip, Join, Origin, Side }
 import ./fraction { Ratio }
 import ./playhead { Instant, Playhead, Ticks }
@@ -122,19 +124,55 @@ pub proof fn reversing_twice_changes_nothing(clip: Clip) {
   }
 }
 
-// What's on screen from one cut to the next: the lowest and highest of a shot's frames.
-pub data Appearance { shot: Shot, lowest: Int, highest: Int }
-
-// Between cuts a shot never changes direction, so its extremes are at the two ends.
-fn appearance(segments: [Segment]) -> Appearance {
-  first = segments[0]
-  last = segments[segments.size - 1]
-  opening = first.frame_at(first.ticks.start).number
-  closing = last.frame_at(last.ticks.end - 1).number
-  Appearance { shot: first.shot, lowest: min(opening, closing), highest: max(opening, closing) }
+// Whether the clip fills this frame of the final cut, which it does if that starts before it ends.
+pub spec fn fills(clip: Clip, tick: Int) -> Bool {
+  tick >= 0 and Ratio.whole(tick).is_below(clip.length.ratio())
 }
 
-pub fn appearances(clip: Clip) -> List<Appearance> {
+// Whether there's a cut just before `tick`. There's one at each end of the clip, and one wherever
+// it changes from one clip line to another.
+pub spec fn has_cut_at(clip: Clip, tick: Int) -> Bool {
+  earlier = clip.origin_of(Instant.start_of(tick - 1))
+  later = clip.origin_of(Instant.start_of(tick))
+  tick == 0 or not fills(clip, tick) or earlier.shot != later.shot or earlier.route != later.route
+}
+
+// An *appearance* runs from one cut to the next.
+pub spec fn is_appearance(clip: Clip, ticks: Ticks) -> Bool {
+  ticks.start < ticks.end
+    and fills(clip, ticks.end - 1)
+    and has_cut_at(clip, ticks.start)
+    and has_cut_at(clip, ticks.end)
+    and every tick in ticks.start + 1..ticks.end { not has_cut_at(clip, tick) }
+}
+
+fn Segment.continues(self, previous: Segment) -> Bool {
+  @shot == previous.shot and @route == previous.route
+}
+
+pub fn appearances(clip: Clip) -> List<Ticks> {
+  claim every ticks: Ticks { result.has(ticks) == is_appearance(clip, ticks) }
+
   segments = segments_of(clip)
-  segments.chunks_by(segment => segment.route).map(between_cuts => appearance(between_cuts))
+  prove are_segments_of(segments, clip)
+  var found = List<Ticks>(), start: Size = 0
+  for index, segment in segments {
+    spec done = if index == 0 { 0 } else { segments[index - 1].ticks.end }
+
+    invariant start <= done and has_cut_at(clip, start)
+    invariant every tick in start + 1..done + 1 { not has_cut_at(clip, tick) }
+    invariant every ticks: Ticks {
+      found.has(ticks) == (is_appearance(clip, ticks) and ticks.end <= start)
+    }
+
+    proof cuts_fall_between_segments(clip, segments, index)
+    if segments.get(index + 1) is some(next) and next.continues(segment) { continue }
+
+    ticks = Ticks { start, end: segment.ticks.end }
+    proof appearances_never_overlap(clip, ticks)
+    found.push(ticks)
+    start = ticks.end
+  }
+
+  found
 }

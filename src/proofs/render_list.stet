@@ -1,0 +1,67 @@
+// Why the spare frames can be found from a list of what's on screen.
+part of render_list
+
+spec fn are_frames_of(shown: [Frame], clip: Clip) -> Bool {
+  (every tick: Int { mapping.fills(clip, tick) == (0 <= tick < shown.size) })
+    and every tick in 0..shown.size {
+      every frame: Frame { clip.shows(tick, frame) == (frame == shown[tick]) }
+    }
+}
+
+spec fn is_around(shown: [Frame], frame: Frame, count: Int) -> Bool {
+  is_below = every seen in shown { frame.number < seen.number }
+  is_above = every seen in shown { frame.number > seen.number }
+  (is_below or is_above) and any seen in shown { is_near(frame, seen, count) }
+}
+
+proof fn an_appearance_has_one_shot(clip: Clip, shown: [Frame], ticks: Ticks, tick: Int) {
+  require are_frames_of(shown, clip), mapping.is_appearance(clip, ticks), ticks.has(tick)
+  decreases tick
+  claim tick < shown.size and shown[tick].shot == shown[ticks.start].shot
+
+  if tick > ticks.start {
+    an_appearance_has_one_shot(clip, shown, ticks, tick - 1)
+    prove not mapping.has_cut_at(clip, tick)
+    prove clip.shows(tick, shown[tick]) and clip.shows(tick - 1, shown[tick - 1])
+  }
+}
+
+proof fn an_appearance_is_a_slice(clip: Clip, shown: [Frame], ticks: Ticks, count: Int) {
+  require are_frames_of(shown, clip), mapping.is_appearance(clip, ticks)
+  claim ticks.end <= shown.size
+
+  spec slice = shown[ticks.start..ticks.end]
+  claim every seen in slice { seen.shot == slice[0].shot }
+  claim every frame: Frame {
+    is_around(slice, frame, count) == is_just_outside(clip, ticks, frame, count)
+  }
+
+  prove ticks.end <= shown.size
+  prove every tick in ticks.start..ticks.end { shown[tick].shot == shown[ticks.start].shot } by {
+    an_appearance_has_one_shot(clip, shown, ticks, tick)
+  }
+
+  prove every i in 0..slice.size { clip.shows(ticks.start + i, slice[i]) }
+  prove every seen in slice { shows_during(clip, ticks, seen) }
+  prove every seen: Frame {
+    if shows_during(clip, ticks, seen) { slice.has(seen) }
+  }
+}
+
+proof fn needed_is_near(final_cut: [Clip], spare: Size, frame: Frame) {
+  require is_needed(final_cut, spare, frame)
+  claim any seen: Frame {
+    is_on_screen(final_cut, seen) and is_near(frame, seen, spare)
+  }
+
+  prove is_near(frame, frame, spare)
+  prove every clip in final_cut {
+    every ticks: Ticks {
+      every seen: Frame {
+        if mapping.is_appearance(clip, ticks) and shows_during(clip, ticks, seen) {
+          samples(clip, seen)
+        }
+      }
+    }
+  }
+}
