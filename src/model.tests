@@ -1,46 +1,81 @@
 // Generated edits, and a slow model of what they show. The model has no fractions, segments or
 // directions. It counts time in tiny units, and follows a point just after the start of each frame.
+import big { Integer }
 import ./cut_list { CutList, Event, Retime, Source, Trim }
 import ./fraction { Fraction }
 import ./shot { Frame, Shot }
 
+// Small terms often land exactly on a boundary, and the others soon outgrow 64 bits.
 type Small = Int where 1 <= it <= 3
-pub type RetimePlan = speed(top: Small, bottom: Small) | reverse | hold(at: u8, extra: Small)
+type Term = Int where 1 <= it <= 25
+type Hundredths = Int where 10_00 <= it <= 500_00
+
+pub type RetimePlan =
+  | speed(top: Small, bottom: Small)
+  | ratio(top: Term, bottom: Term)
+  | percent(Hundredths)
+  | reverse
+  | hold(at: u8, extra: Small)
+
 pub data EventPlan { source: u8, trim: (u8, u8)?, retimes: [RetimePlan?; 3] }
 pub type SequencePlan = List<EventPlan> where 1 <= it.size <= 3
 pub data Plan { inner: SequencePlan, outer: SequencePlan, final_cut: SequencePlan }
 
-// A plan nests nine speeds at most, so every division is exact and the nudge crosses no boundary.
-const nudge: i128 = 6.pow(9)
-const one_frame: i128 = nudge * nudge * nudge * nudge
+// A speed that would slow a clip down past this many frames is turned upside down.
+const max_slowed_frames = 300
 
-fn terms(speed: Fraction) -> (Int, Int) {
-  (
-    speed.numerator.to_int() else panic("too large"),
-    speed.denominator.to_int() else panic("too large"),
-  )
+data Model { cuts: CutList, nudge: Integer, one_frame: Integer }
+
+// The nudge is a multiple of every speed's terms, so each division is exact, and it's such a small
+// part of a frame that it crosses no boundary.
+fn Model.new(cuts: CutList) -> Model {
+  var nudge = Integer.from_int(2)
+  for event in cuts.sequences.flat_map(events => events) + cuts.final_cut {
+    for retime in event.retimes {
+      if retime is :speed(factor) { nudge = nudge.mul(factor.numerator).mul(factor.denominator) }
+    }
+  }
+
+  Model { cuts, nudge, one_frame: nudge.pow(4) }
 }
 
-fn whole_frames(time: i128) -> Int { Int((time + one_frame - 1) / one_frame) }
+fn divide(time: Integer, divisor: Integer) -> Integer {
+  division = time.div_rem_floor(divisor) else panic("not zero")
+  if not division.remainder.is_zero() { panic("the model's units are too coarse") }
+  division.quotient
+}
 
-fn source_length(cuts: CutList, source: Source) -> i128 {
+fn is_less(time: Integer, other: Integer) -> Bool { time.compare(other) < 0 }
+
+fn Model.time(self, frames: Int) -> Integer { @one_frame.mul_int(frames) }
+
+fn Model.frames(self, time: Integer, rounding: Round) -> Int {
+  (time.div_rounded(@one_frame, rounding) else panic("not zero")).to_int() else panic("too long")
+}
+
+fn Model.source_length(self, source: Source) -> Integer {
   match source {
-    :shot(index) => (cuts.shots[index].last - cuts.shots[index].first + 1) * one_frame
-    :sequence(index) => cuts.sequences[index].sum(event => length(cuts, event, event.retimes))
+    :shot(index) => @time(@cuts.shots[index].last - @cuts.shots[index].first + 1)
+    :sequence(index) => {
+      var total = @time(0)
+      for event in @cuts.sequences[index] { total = total.add(@length(event, event.retimes)) }
+      total
+    }
   }
 }
 
-fn length(cuts: CutList, event: Event, retimes: [Retime]) -> i128 {
-  var time = source_length(cuts, event.source)
+fn Model.length(self, event: Event, retimes: [Retime]) -> Integer {
+  var time = @source_length(event.source)
   if event.trim is some(trim) {
-    time = min(time, trim.end * one_frame) - trim.start * one_frame
+    if is_less(@time(trim.end), time) { time = @time(trim.end) }
+    time = time.sub(@time(trim.start))
   }
 
   for retime in retimes {
     match retime {
-      :speed(factor) => time = time * terms(factor).1 / terms(factor).0
+      :speed(factor) => time = divide(time.mul(factor.denominator), factor.numerator)
       :reverse => {}
-      :hold(_, extra) => time += extra * one_frame
+      :hold(_, extra) => time = time.add(@time(extra))
     }
   }
 
@@ -50,29 +85,30 @@ fn length(cuts: CutList, event: Event, retimes: [Retime]) -> i128 {
 // `lines` are the clip lines that the frame came through.
 pub data Seen { frame: Frame, lines: List<Int> }
 
-fn look(cuts: CutList, event: Event, start: i128, outer_lines: [Int]) -> Seen {
+fn Model.look(self, event: Event, start: Integer, outer_lines: [Int]) -> Seen {
   var time = start
   for index, retime in reverse event.retimes {
     time = match retime {
-      :speed(factor) => time * terms(factor).0 / terms(factor).1
-      :reverse => length(cuts, event, event.retimes[..index]) - time
-      :hold(at, _) if time < at * one_frame => time
-      :hold(at, extra) if time < (at + extra) * one_frame => at * one_frame + nudge
-      :hold(_, extra) => time - extra * one_frame
+      :speed(factor) => divide(time.mul(factor.numerator), factor.denominator)
+      :reverse => @length(event, event.retimes[..index]).sub(time)
+      :hold(at, _) if is_less(time, @time(at)) => time
+      :hold(at, extra) if is_less(time, @time(at + extra)) => @time(at).add(@nudge)
+      :hold(_, extra) => time.sub(@time(extra))
     }
   }
 
-  if event.trim is some(trim) { time += trim.start * one_frame }
+  if event.trim is some(trim) { time = time.add(@time(trim.start)) }
   lines = outer_lines + [event.line]
   match event.source {
     :shot(index) => {
-      shot = cuts.shots[index]
-      Seen { frame: Frame { shot, number: shot.first + Int(time / one_frame) }, lines }
+      shot = @cuts.shots[index]
+      Seen { frame: Frame { shot, number: shot.first + @frames(time, :floor) }, lines }
     }
     :sequence(index) => {
-      for inner in cuts.sequences[index] {
-        if time < length(cuts, inner, inner.retimes) { return look(cuts, inner, time, lines) }
-        time -= length(cuts, inner, inner.retimes)
+      for inner in @cuts.sequences[index] {
+        length = @length(inner, inner.retimes)
+        if is_less(time, length) { return @look(inner, time, lines) }
+        time = time.sub(length)
       }
 
       panic("past the end of a sequence")
@@ -81,10 +117,24 @@ fn look(cuts: CutList, event: Event, start: i128, outer_lines: [Int]) -> Seen {
 }
 
 pub fn watch(cuts: CutList) -> List<Seen> {
-  cuts.final_cut.flat_map(event => {
-    count = whole_frames(length(cuts, event, event.retimes))
-    List.filled_by(count, tick => look(cuts, event, tick * one_frame + nudge, []))
-  })
+  model = Model(cuts)
+  cuts.final_cut.flat_map(
+    event => List.filled_by(
+      frame_count(cuts, event),
+      tick => model.look(event, model.time(tick).add(model.nudge), []),
+    )
+  )
+}
+
+fn frame_count(cuts: CutList, event: Event) -> Int {
+  model = Model(CutList { ..cuts, final_cut: [event] })
+  model.frames(model.length(event, event.retimes), :ceiling)
+}
+
+fn planned_speed(top: Int, bottom: Int, count: Int) -> Retime {
+  is_too_slow = top < bottom and count * bottom > max_slowed_frames * top
+  (above, below) = if is_too_slow { (bottom, top) } else { (top, bottom) }
+  :speed(Fraction.whole(above).divided_by(Fraction.whole(below)))
 }
 
 // Brings a plan's numbers into range, so that every plan gives a valid event.
@@ -98,15 +148,17 @@ fn planned_event(cuts: CutList, plan: EventPlan, line: Int) -> Event {
 
   var event = Event { line, source, trim: none, retimes: [] }
   if plan.trim is some((from_start, from_end)) {
-    count = whole_frames(source_length(cuts, source))
+    count = frame_count(cuts, event)
     start = Int(from_start) % count
     event.trim = Trim { start, end: count - Int(from_end) % (count - start) }
   }
 
   for planned in plan.retimes {
-    count = whole_frames(length(cuts, event, event.retimes))
+    count = frame_count(cuts, event)
     event.retimes.push(match planned else continue {
-      :speed(top, bottom) => :speed(Fraction.whole(top).divided_by(Fraction.whole(bottom)))
+      :speed(top, bottom) => planned_speed(top, bottom, count)
+      :ratio(top, bottom) => planned_speed(top, bottom, count)
+      :percent(hundredths) => planned_speed(hundredths, 100_00, count)
       :reverse => :reverse
       :hold(at, extra) => :hold(Int(at) % count, extra)
     })

@@ -22,7 +22,7 @@ test "a speed that floating point can't hold is an error" {
 fn use_half_speed(edit events: [EventPlan]) {
   for edit event in events {
     for edit retime in event.retimes {
-      if retime is some(:speed(_, _)) { retime = :speed(1, 2) }
+      if retime is some(:speed(_, _) | :ratio(_, _) | :percent(_)) { retime = :speed(1, 2) }
     }
   }
 }
