@@ -188,9 +188,8 @@ pub fn Plan.cut_list(self) -> CutList {
 
 // Asks of each frame whether it's shown between two cuts, or is just outside all that's shown
 // there.
-pub fn frames_to_render(cuts: CutList, spare: Int) -> Set<Frame> {
+pub fn frames_to_render(watched: [Seen], spare: Int) -> Set<Frame> {
   var frames = Set<Frame>()
-  watched = watch(cuts)
   for between_cuts in watched.chunks_by(seen => seen.lines) {
     shot = between_cuts[0].frame.shot
     shown = between_cuts.map(seen => seen.frame.number)

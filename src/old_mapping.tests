@@ -1,4 +1,5 @@
 import ./model { EventPlan, Plan }
+import ./old_model
 import ./parser
 import ./render_list { RenderList }
 import ./report
@@ -16,6 +17,28 @@ test "a hold on a frame that floating point has lost stays inside the shot" {
 
 test "a speed that floating point can't hold is an error" {
   expect old_list("speed {"9".repeat(400)}") fails glue.LibraryError { .. }
+}
+
+test "the old mapping rounds as its model does, at any depth" (plan: Plan, spare: u8) {
+  cuts = plan.cut_list()
+  expect rendered_frames(cuts, spare % 4)
+    == model.frames_to_render(old_model.watch(cuts), spare % 4)
+}
+
+// Few generated edits are long enough for floating point to slip. Here it does in a position, since
+// 45 * 1.4 is just below 63, and in a length, since 84 / 1.4 is just above 60.
+test "the old mapping's floating point slips as its model's does" {
+  cuts = parser.parse("""
+    shot a 1-84
+    shot b 1-9
+    sequence both
+      clip a speed {each(10..=300)}%
+      clip b
+    final
+      clip both speed {each("1", "2", "1.1")}
+    """)
+
+  expect rendered_frames(cuts, 0) == model.frames_to_render(old_model.watch(cuts), 0)
 }
 
 // Half speed keeps every length whole, and is exact in floating point.

@@ -4,7 +4,8 @@ import ./report
 
 test "nested edits need what the model needs" (plan: Plan, spare: u8) {
   cuts = plan.cut_list()
-  expect RenderList(cuts.final_clips(), spare % 4).frames == model.frames_to_render(cuts, spare % 4)
+  expect RenderList(cuts.final_clips(), spare % 4).frames
+    == model.frames_to_render(model.watch(cuts), spare % 4)
 }
 
 // `pair` plays frames 10 to 19, and then 50 to 59.
