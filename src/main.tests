@@ -1,5 +1,10 @@
 // These tests run the real main, and the real Python, on a simulated machine.
 import server/scenarios { CommandResult, run_command, start_command }
+import ./cut_list { CutList }
+import ./model { Plan }
+import ./old_model
+import ./shot { Frame }
+import ./writer { Style }
 
 // Runs a test's commands on a machine that has these lines in the file `cut`.
 fn with_cut_list(lines: [Str], scene: fn()) {
@@ -92,5 +97,87 @@ test "a reader that goes away ends the tool with 141" with scenarios {
     process = start_command("frames cut")
     process.close_output()
     expect process.wait_for_exit(1m) == 141
+  })
+}
+
+// Expands lines such as `a 1-5x2,9` into `a 1,3,5,9`.
+fn expand_ranges(printed: Str) -> Text {
+  var text = ""
+  for line in printed.lines() {
+    if line.contains(":") {
+      text.add("{line}\n")
+      continue
+    }
+
+    (name, some(ranges)) = line.cut_last(' ') else panic("a line with no ranges")
+    var numbers = List<Text>()
+    for range in ranges.split(',') {
+      (span, step) = range.cut('x')
+      (first, last) = span.cut('-')
+      for number in whole(first)..=whole(last else first) by whole(step else "1") {
+        numbers.push("{number}")
+      }
+    }
+
+    text.add("{name} {numbers.join(",")}\n")
+  }
+
+  text
+}
+
+fn whole(digits: Str) -> Int { digits.to_int() else panic("not a number") }
+
+fn expanded(result: CommandResult) -> CommandResult {
+  CommandResult { ..result, stdout: expand_ranges(result.stdout) }
+}
+
+// What `expand_ranges` should give for these frames.
+fn in_full(cuts: CutList, frames: Set<Frame>, indent: Str = "") -> Text {
+  var text = ""
+  for index, shot in cuts.shots {
+    numbers = frames.filter(frame => frame.shot == shot).map(frame => frame.number).sorted()
+    if numbers.is_empty() { continue }
+    text.add("{indent}{cuts.shot_names[index]} {numbers.map(number => "{number}").join(",")}\n")
+  }
+
+  text
+}
+
+fn under_heading(heading: Str, cuts: CutList, frames: Set<Frame>) -> Text {
+  "{heading}: {frames.size.with_noun("frame")}\n" + in_full(cuts, frames, indent: "  ")
+}
+
+test "each command prints what the models say, for a generated text" (
+  plan: Plan,
+  style: Style,
+  drawn: u8,
+) with scenarios {
+  cuts = plan.cut_list()
+  spare = Int(drawn) % 10
+  watched = model.watch(cuts)
+  with_cut_list([style.write(cuts)], () => {
+    var stdout = ""
+    for position, seen in watched {
+      stdout.add("{position} {cuts.shot_names[seen.frame.shot.id]} {seen.frame.number}\n")
+    }
+
+    expect run_command("frames cut") == CommandResult { stdout }
+
+    wanted = model.frames_to_render(watched, spare)
+    expect expanded(run_command("list cut --spare {spare}"))
+      == CommandResult { stdout: in_full(cuts, wanted) }
+
+    on_screen = Set.of(watched.map(seen => seen.frame))
+    rendered = model.frames_to_render(old_model.watch(cuts), spare)
+    expect expanded(run_command("compare cut --spare {spare}")) == CommandResult {
+      exit_code: if wanted == rendered { 0 } else { 1 },
+      stdout: under_heading("never rendered, on screen", cuts, on_screen.difference(rendered))
+        + under_heading(
+          "never rendered, spare",
+          cuts,
+          wanted.difference(on_screen).difference(rendered),
+        )
+        + under_heading("rendered needlessly", cuts, rendered.difference(wanted)),
+    }
   })
 }

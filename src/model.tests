@@ -170,14 +170,19 @@ fn planned_event(cuts: CutList, plan: EventPlan, line: Int) -> Event {
 fn planned_events(cuts: CutList, plans: [EventPlan]) -> List<Event> {
   List.filled_by(
     plans.size,
-    index => planned_event(cuts, plans[index], cuts.sequences.size * 10 + index),
+    index => planned_event(cuts, plans[index], (cuts.sequences.size + 1) * 10 + index),
   )
 }
 
+// Two of the shots have the same frame numbers, and the names aren't in alphabetical order.
 pub fn Plan.cut_list(self) -> CutList {
   var cuts = CutList {
-    shots: [Shot { id: 0, first: 1001, last: 1020 }, Shot { id: 1, first: 0, last: 6 }],
-    shot_names: ["a", "b"],
+    shots: [
+      Shot { id: 0, first: 1001, last: 1020 },
+      Shot { id: 1, first: 0, last: 6 },
+      Shot { id: 2, first: 1001, last: 1020 },
+    ],
+    shot_names: ["wide", "close", "pan"],
   }
 
   cuts.sequences.push(planned_events(cuts, @inner))

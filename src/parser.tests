@@ -1,4 +1,6 @@
 import ./mapping
+import ./model { Plan }
+import ./writer { Rate, Start, Style }
 
 const example = """
   rate 29.97  # Drop-frame skips the labels 00 and 01 at this minute.
@@ -24,6 +26,26 @@ test "every kind of line is read" {
     shot_names: ["fall"],
     sequences: [[fall]],
     final_cut: [Event { line: 7, source: :sequence(0), trim: none, retimes: [:hold(1, 6)] }],
+  }
+}
+
+test "a generated edit reads back from its text, at every rate" (plan: Plan, style: Style) {
+  cuts = plan.cut_list()
+  for rate in Rate.all { expect parse(Style { ..style, rate }.write(cuts)) == cuts }
+}
+
+// Generated edits seldom cross the top of an hour.
+test "a drop-frame clip can cross any minute of the day" {
+  rate = each(Rate.ntsc_drop, Rate.double_drop)
+  cuts = CutList {
+    shots: [Shot { id: 0, first: 1, last: 9 }],
+    shot_names: ["a"],
+    final_cut: [Event { line: 4, source: :shot(0), trim: Trim { start: 1, end: 5 }, retimes: [] }],
+  }
+
+  for minute in 0..24 * 60 - 1 {
+    style = Style { rate, starts: [Start { minute, lead: 3 }, none, none], notation: :ratio }
+    expect parse(style.write(cuts)) == cuts
   }
 }
 
