@@ -69,6 +69,16 @@ test "compare names the frames that were missed or wasted, and exits with 1" wit
   )
 }
 
+test "compare doesn't drop a byte order mark from a name, which would name another shot"
+    with scenarios {
+  with_cut_list(
+    ["shot a 1-3", "shot \u{feff}a 1-3", "final", "clip \u{feff}a speed 3 speed 1/3"],
+    () => {
+      expect run_command("compare cut --spare 0").stdout.lines()[1] == "  \u{feff}a 2-3"
+    },
+  )
+}
+
 test "a failure of the old mapping stops compare, but not list" with scenarios {
   with_cut_list(["shot a 1-9", "final", "clip a speed 9000000 speed 1/9000000"], () => {
     stderr = "retime: the old mapping failed: ValueError: it makes the final cut longer than 5,184,000 frames\n"

@@ -21,15 +21,14 @@ fn shot_line(ranges: [Range], shot_names: [Text]) -> Text {
 }
 
 // A line of ranges for each shot that has any of these frames.
-pub fn list(wanted: Set<Frame>, shot_names: [Text]) -> Text {
+pub fn list(wanted: Set<Frame>, shot_names: [Text], indent: Str = "") -> Text {
   ranges = frame_ranges.of(wanted)
-  ranges.chunks_by(range => range.shot).map(of_shot => shot_line(of_shot, shot_names)).join("")
+  lines = ranges.chunks_by(range => range.shot)
+  lines.map(of_shot => indent + shot_line(of_shot, shot_names)).join("")
 }
 
 fn section(title: Str, found: Set<Frame>, shot_names: [Text]) -> Text {
-  var text = "{title}: {found.size.with_noun("frame", "frames")}\n"
-  for line in list(found, shot_names).lines() { text.add("  {line}\n") }
-  text
+  "{title}: {found.size.with_noun("frame", "frames")}\n" + list(found, shot_names, indent: "  ")
 }
 
 pub fn differences(comparison: Comparison, shot_names: [Text]) -> Text {
