@@ -8,8 +8,17 @@ pub spec fn Range.has(self, frame: Frame) -> Bool {
   frame.shot == @shot and @first <= frame.number <= @last and (frame.number - @first) % @step == 0
 }
 
+// How a render farm expects a range to be written.
+pub spec fn Range.spelling(self) -> [u8] {
+  up_to = if @last == @first { [] } else { "-".bytes + signed_decimal(@last) }
+  in_steps = if @last == @first or @step == 1 { [] } else { "x".bytes + signed_decimal(@step) }
+  signed_decimal(@first) + up_to + in_steps
+}
+
 pub Range is Shown {
   fn text(self) -> Text {
+    claim result == @spelling()
+
     if @first == @last { return "{@first}" }
     if @step == 1 { "{@first}-{@last}" } else { "{@first}-{@last}x{@step}" }
   }
@@ -68,4 +77,26 @@ pub fn of(frames: Set<Frame>) -> List<Range> {
   }
 
   ranges
+}
+
+// The ranges on one line of a list.
+pub data Line { shot: Shot, ranges: List<Range> }
+
+// Whether the lines hold just these frames, each of them on a line for its own shot.
+pub spec fn hold_just(lines: [Line], frames: Set<Frame>) -> Bool {
+  (every line in lines {
+    not line.ranges.is_empty() and every range in line.ranges { range.shot == line.shot }
+  })
+    and every frame: Frame {
+      frames.has(frame) == any line in lines {
+        any range in line.ranges { range.has(frame) }
+      }
+    }
+}
+
+pub fn by_shot(frames: Set<Frame>) -> List<Line> {
+  claim hold_just(result, frames)
+
+  ranges = of(frames)
+  ranges.chunks_by(range => range.shot).map(run => Line { shot: run[0].shot, ranges: run })
 }

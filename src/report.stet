@@ -1,9 +1,11 @@
 // The text that each command prints.
 import ./clip { Clip }
 import ./comparison { Comparison }
-import ./frame_ranges { Range }
+import ./frame_ranges { Line }
 import ./mapping
-import ./shot { Frame }
+import ./shot { Frame, Shot }
+
+spec fn name_of(shot: Shot, shot_names: [Text]) -> [u8] { (shot_names.get(shot.id) else "").bytes }
 
 // A line for each frame of the final cut, counted from 0, with the shot and frame that it shows.
 pub fn frames(clips: [Clip], shot_names: [Text]) -> Text {
@@ -15,23 +17,68 @@ pub fn frames(clips: [Clip], shot_names: [Text]) -> Text {
   text
 }
 
-fn shot_line(ranges: [Range], shot_names: [Text]) -> Text {
-  written = ranges.map(range => "{range}").join(",")
-  "{shot_names[ranges[0].shot.id]} {written}\n"
+spec fn spelling(line: Line, shot_names: [Text], indent: [u8]) -> [u8] {
+  ranges = line.ranges.map(range => range.spelling()).join(",")
+  indent + name_of(line.shot, shot_names) + " " + ranges + "\n"
+}
+
+// Whether the text has ranges for just these frames, each of them after its own shot's name.
+pub spec fn is_list_of(text: [u8], wanted: Set<Frame>, shot_names: [Text], indent: [u8]) -> Bool {
+  any lines: List<Line> {
+    frame_ranges.hold_just(lines, wanted)
+      and text == lines.flat_map(line => spelling(line, shot_names, indent))
+  }
+}
+
+fn shot_line(line: Line, shot_names: [Text], indent: Str) -> Text {
+  claim result == spelling(line, shot_names, indent)
+
+  written = line.ranges.map(range => range.text()).join(",")
+  "{indent}{shot_names[line.shot.id]} {written}\n"
 }
 
 // A line of ranges for each shot that has any of these frames.
 pub fn list(wanted: Set<Frame>, shot_names: [Text], indent: Str = "") -> Text {
-  ranges = frame_ranges.of(wanted)
-  lines = ranges.chunks_by(range => range.shot)
-  lines.map(of_shot => indent + shot_line(of_shot, shot_names)).join("")
+  claim is_list_of(result, wanted, shot_names, indent)
+
+  lines = frame_ranges.by_shot(wanted)
+  var text = ""
+  for index, line in lines {
+    invariant text == lines[..index].flat_map(done => spelling(done, shot_names, indent))
+
+    text.add(shot_line(line, shot_names, indent))
+  }
+
+  text
+}
+
+spec fn is_section(text: [u8], title: [u8], found: Set<Frame>, shot_names: [Text]) -> Bool {
+  noun = if found.size == 1 { " frame\n" } else { " frames\n" }
+  heading = title + ": " + decimal_with_commas(found.size) + noun
+  any lines: List<u8> {
+    text == heading + lines and is_list_of(lines, found, shot_names, "  ")
+  }
 }
 
 fn section(title: Str, found: Set<Frame>, shot_names: [Text]) -> Text {
+  claim is_section(result, title, found, shot_names)
+
   "{title}: {found.size.with_noun("frame", "frames")}\n" + list(found, shot_names, indent: "  ")
 }
 
+// Whether the text has each kind of difference under its own heading, and nothing else.
+pub spec fn is_report_of(text: [u8], comparison: Comparison, shot_names: [Text]) -> Bool {
+  any first: List<u8>, second: List<u8>, third: List<u8> {
+    text == first + second + third
+      and is_section(first, "never rendered, on screen", comparison.missed_on_screen, shot_names)
+      and is_section(second, "never rendered, spare", comparison.missed_spare, shot_names)
+      and is_section(third, "rendered needlessly", comparison.needless, shot_names)
+  }
+}
+
 pub fn differences(comparison: Comparison, shot_names: [Text]) -> Text {
+  claim is_report_of(result, comparison, shot_names)
+
   section("never rendered, on screen", comparison.missed_on_screen, shot_names)
     + section("never rendered, spare", comparison.missed_spare, shot_names)
     + section("rendered needlessly", comparison.needless, shot_names)
