@@ -21,10 +21,8 @@ pub fn Comparison.new(wanted: RenderList, rendered: Set<Frame>) -> Comparison {
   // **Safe to delete.** A frame that's on screen is never called needless.
   claim every frame in result.needless { not wanted.on_screen.has(frame) }
 
-  // The lists are only said to agree when they have the same frames.
-  claim if result.is_match() {
-    every frame: Frame { wanted.frames.has(frame) == rendered.has(frame) }
-  }
+  // The lists are said to agree just when they have the same frames.
+  claim result.is_match() == every frame: Frame { wanted.frames.has(frame) == rendered.has(frame) }
 
   missed = wanted.frames.difference(rendered)
   Comparison {

@@ -5,13 +5,14 @@ import cli
 import glue
 import io
 import system
+import ./clip { Clip }
 import ./comparison { Comparison }
-import ./cut_list { Mistake }
+import ./cut_list { CutList, Mistake }
 import ./old_mapping { OldMapping }
 import ./parser
-import ./render_list { RenderList }
+import ./render_list { RenderList, is_needed, is_on_screen }
 import ./report
-import ./shot { FrameCount }
+import ./shot { Frame, FrameCount }
 
 // Works out which frames of each shot to render for a retimed edit.
 type Command =
@@ -32,28 +33,90 @@ fn Command.file(self) -> cli.File {
   }
 }
 
-fn print(text: Str) { io.with_stdout(add => add(text)) }
+// The exit code is 1 if a comparison finds a difference.
+data Answer { text: Text, exit_code: u8 = 0 }
 
-// Returns the exit code, which is 1 if a comparison finds a difference.
+spec fn is_render_list(text: [u8], clips: [Clip], spare: Int, shot_names: [Text]) -> Bool {
+  any listed: Set<Frame> {
+    report.is_list_of(text, listed, shot_names, "")
+      and every frame: Frame { listed.has(frame) == is_needed(clips, spare, frame) }
+  }
+}
+
+spec fn is_comparison(
+  answer: Answer,
+  clips: [Clip],
+  spare: Int,
+  rendered: Set<Frame>,
+  shot_names: [Text],
+) -> Bool {
+  do_agree = every frame: Frame { rendered.has(frame) == is_needed(clips, spare, frame) }
+  answer.exit_code == (if do_agree { 0 } else { 1 }) and any found: Comparison {
+    report.is_report_of(answer.text, found, shot_names) and every frame: Frame {
+      (on_screen, needed) = (is_on_screen(clips, frame), is_needed(clips, spare, frame))
+      found.missed_on_screen.has(frame) == (on_screen and not rendered.has(frame))
+        and found.missed_spare.has(frame) == (needed and not on_screen and not rendered.has(frame))
+        and found.needless.has(frame) == (rendered.has(frame) and not needed)
+    }
+  }
+}
+
+fn Command.answer(self, cuts: CutList) -> Answer {
+  claim if succeeds {
+    cuts.final_clips() returns clips and match self {
+      :list(_, options) =>
+        result.exit_code == 0 and is_render_list(result.text, clips, options.spare, cuts.shot_names)
+      :frames(_) =>
+        result.exit_code == 0 and report.is_playback_of(result.text, clips, cuts.shot_names)
+      :compare(_, options) => any old_mapping.rendered_frames(asked, spare) returned rendered {
+        asked == cuts
+          and spare == options.spare
+          and is_comparison(result, clips, spare, rendered, cuts.shot_names)
+      }
+    }
+  }
+
+  final_cut = cuts.final_clips()
+  match self {
+    :list(_, options) => Answer {
+      text: report.list(RenderList(final_cut, options.spare).frames, cuts.shot_names),
+    }
+    :compare(_, options) => {
+      rendered = old_mapping.rendered_frames(cuts, options.spare)
+      comparison = Comparison(RenderList(final_cut, options.spare), rendered)
+      Answer {
+        text: report.differences(comparison, cuts.shot_names),
+        exit_code: if comparison.is_match() { 0 } else { 1 },
+      }
+    }
+    :frames(_) => Answer { text: report.frames(final_cut, cuts.shot_names) }
+  }
+}
+
+// Returns the exit code.
 fn run(command: Command) -> u8 {
   // The old mapping has no say in what's rendered now.
   claim if command is not :compare(_, _) { OldMapping.render_lists never called }
 
-  cuts = parser.parse(io.read_text(command.file().path()))
-  final_cut = cuts.final_clips()
-  match command {
-    :list(_, options) =>
-      print(report.list(RenderList(final_cut, options.spare).frames, cuts.shot_names))
-    :compare(_, options) => {
-      rendered = old_mapping.rendered_frames(cuts, options.spare)
-      comparison = Comparison(RenderList(final_cut, options.spare), rendered)
-      print(report.differences(comparison, cuts.shot_names))
-      if not comparison.is_match() { return 1 }
-    }
-    :frames(_) => print(report.frames(final_cut, cuts.shot_names))
+  // **What's printed** is the answer for the cut list in the file, and nothing else.
+  claim before parser.parse(parsed) {
+    any io.read_text(path, _) returned text { path == command.file().path() and parsed == text }
   }
 
-  0
+  claim before Command.answer(asked, cuts) {
+    asked == command and any parser.parse(_) returned parsed { parsed == cuts }
+  }
+
+  claim if succeeds {
+    any Command.answer(_, _) returned answer {
+      io.printed() == answer.text.bytes and result == answer.exit_code
+    }
+  }
+
+  cuts = parser.parse(io.read_text(command.file().path()))
+  answer = command.answer(cuts)
+  io.with_stdout(add => add(answer.text))
+  answer.exit_code
 }
 
 fn report_error(message: Str) -> u8 { io.report(2, "retime: {system.unquoted_line(message)}") }

@@ -84,9 +84,23 @@ fn segments_of(clip: Clip) -> List<Segment> {
   compose(clip, Playhead.new(), Ticks { start: 0, end: count }, [])
 }
 
+// Whether the clip fills this frame of the final cut, which it does if that starts before it ends.
+pub spec fn fills(clip: Clip, tick: Int) -> Bool {
+  tick >= 0 and Ratio.whole(tick).is_below(clip.length.ratio())
+}
+
+// Whether `shown` has an item for each frame that the clip fills, which is all that it shows there.
+pub spec fn are_frames_of(shown: [Frame], clip: Clip) -> Bool {
+  (every tick: Int { fills(clip, tick) == (0 <= tick < shown.size) })
+    and every tick in 0..shown.size {
+      every frame: Frame { clip.shows(tick, frame) == (frame == shown[tick]) }
+    }
+}
+
 // Returns what's on screen in each frame that a clip of the final cut fills.
 pub fn frames(clip: Clip) -> List<Frame> {
   claim frame_count(clip) == result.size
+  claim are_frames_of(result, clip)
 
   // **Rounded once.** Each frame is the one that holds the exact position, after every retime.
   claim every tick, frame in result { clip.shows(tick, frame) }
@@ -109,6 +123,14 @@ pub fn frames(clip: Clip) -> List<Frame> {
     }
   }
 
+  prove every frame: Frame {
+    every tick in 0..shown.size {
+      if clip.shows(tick, frame) { frame == shown[tick] }
+    }
+  } by {
+    clips.shows_one_frame(clip, tick, frame, shown[tick])
+  }
+
   shown
 }
 
@@ -122,11 +144,6 @@ pub proof fn reversing_twice_changes_nothing(clip: Clip) {
   prove every tick in 0..original.size { original[tick] == twice[tick] } by {
     clips.two_reverses_show_the_same(clip, tick, original[tick], twice[tick])
   }
-}
-
-// Whether the clip fills this frame of the final cut, which it does if that starts before it ends.
-pub spec fn fills(clip: Clip, tick: Int) -> Bool {
-  tick >= 0 and Ratio.whole(tick).is_below(clip.length.ratio())
 }
 
 // Whether there's a cut just before `tick`. There's one at each end of the clip, and one wherever

@@ -1,7 +1,7 @@
 // Which frames the studio has to render.
 part proofs/render_list
 
-import ./clip as clips { Clip }
+import ./clip { Clip }
 import ./mapping
 import ./playhead { Ticks }
 import ./shot { Frame, FrameCount }
@@ -72,7 +72,7 @@ fn frames_around(shown: [Frame], count: FrameCount) -> List<Frame> {
 }
 
 fn spare_frames(clip: Clip, shown: [Frame], count: FrameCount) -> Set<Frame> {
-  proved require are_frames_of(shown, clip)
+  proved require mapping.are_frames_of(shown, clip)
   claim every frame: Frame { result.has(frame) == is_spare(clip, frame, count) }
 
   appearances = mapping.appearances(clip)
@@ -139,27 +139,11 @@ pub fn RenderList.new(final_cut: [Clip], spare: FrameCount) -> RenderList {
 
     invariant every frame in on_screen { frame.exists() }
 
-    shown = shown_frames(clip)
+    shown = mapping.frames(clip)
+    prove every frame: Frame { shown.has(frame) == samples(clip, frame) }
     on_screen.extend(shown)
     at_cuts.add_all(spare_frames(clip, shown, spare))
   }
 
   RenderList { frames: on_screen.union(at_cuts), on_screen }
-}
-
-fn shown_frames(clip: Clip) -> List<Frame> {
-  claim are_frames_of(result, clip)
-  claim every frame: Frame { result.has(frame) == samples(clip, frame) }
-  claim every frame in result { frame.exists() }
-
-  shown = mapping.frames(clip)
-  prove every frame: Frame {
-    every tick in 0..shown.size {
-      if clip.shows(tick, frame) { frame == shown[tick] }
-    }
-  } by {
-    clips.shows_one_frame(clip, tick, frame, shown[tick])
-  }
-
-  shown
 }

@@ -7,14 +7,48 @@ import ./shot { Frame, Shot }
 
 spec fn name_of(shot: Shot, shot_names: [Text]) -> [u8] { (shot_names.get(shot.id) else "").bytes }
 
-// A line for each frame of the final cut, counted from 0, with the shot and frame that it shows.
-pub fn frames(clips: [Clip], shot_names: [Text]) -> Text {
+spec fn numbered(shown: [Frame], shot_names: [Text]) -> [u8] {
+  frame = shown.last() else return []
+  position = shown.size - 1
+  numbered(shown[..position], shot_names)
+    + signed_decimal(position)
+    + " "
+    + name_of(frame.shot, shot_names)
+    + " "
+    + signed_decimal(frame.number)
+    + "\n"
+}
+
+// Whether the text has a numbered line for each frame of each clip in turn, and nothing else.
+pub spec fn is_playback_of(text: [u8], clips: [Clip], shot_names: [Text]) -> Bool {
+  any shown: List<List<Frame>> {
+    shown.size == clips.size
+      and (every index, clip in clips { mapping.are_frames_of(shown[index], clip) })
+      and text == numbered(shown.flat_map(of_clip => of_clip), shot_names)
+  }
+}
+
+fn numbered_lines(shown: [Frame], shot_names: [Text]) -> Text {
+  claim result == numbered(shown, shot_names)
+
   var text = ""
-  for position, frame in clips.flat_map(clip => mapping.frames(clip)) {
+  for position, frame in shown {
+    invariant text == numbered(shown[..position], shot_names)
+
     text.add("{position} {shot_names[frame.shot.id]} {frame.number}\n")
   }
 
   text
+}
+
+// A line for each frame of the final cut, counted from 0, with the shot and frame that it shows.
+pub fn frames(clips: [Clip], shot_names: [Text]) -> Text {
+  claim is_playback_of(result, clips, shot_names)
+
+  spec shown = clips.map(clip => mapping.frames(clip))
+  all = clips.flat_map(clip => mapping.frames(clip))
+  prove all == shown.flat_map(of_clip => of_clip)
+  numbered_lines(all, shot_names)
 }
 
 spec fn spelling(line: Line, shot_names: [Text], indent: [u8]) -> [u8] {

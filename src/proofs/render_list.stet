@@ -1,13 +1,6 @@
 // Why the spare frames can be found from a list of what's on screen.
 part of render_list
 
-spec fn are_frames_of(shown: [Frame], clip: Clip) -> Bool {
-  (every tick: Int { mapping.fills(clip, tick) == (0 <= tick < shown.size) })
-    and every tick in 0..shown.size {
-      every frame: Frame { clip.shows(tick, frame) == (frame == shown[tick]) }
-    }
-}
-
 spec fn is_around(shown: [Frame], frame: Frame, count: Int) -> Bool {
   is_below = every seen in shown { frame.number < seen.number }
   is_above = every seen in shown { frame.number > seen.number }
@@ -15,7 +8,7 @@ spec fn is_around(shown: [Frame], frame: Frame, count: Int) -> Bool {
 }
 
 proof fn an_appearance_has_one_shot(clip: Clip, shown: [Frame], ticks: Ticks, tick: Int) {
-  require are_frames_of(shown, clip), mapping.is_appearance(clip, ticks), ticks.has(tick)
+  require mapping.are_frames_of(shown, clip), mapping.is_appearance(clip, ticks), ticks.has(tick)
   decreases tick
   claim tick < shown.size and shown[tick].shot == shown[ticks.start].shot
 
@@ -27,7 +20,7 @@ proof fn an_appearance_has_one_shot(clip: Clip, shown: [Frame], ticks: Ticks, ti
 }
 
 proof fn an_appearance_is_a_slice(clip: Clip, shown: [Frame], ticks: Ticks, count: Int) {
-  require are_frames_of(shown, clip), mapping.is_appearance(clip, ticks)
+  require mapping.are_frames_of(shown, clip), mapping.is_appearance(clip, ticks)
   claim ticks.end <= shown.size
 
   spec slice = shown[ticks.start..ticks.end]
