@@ -93,22 +93,27 @@ pub spec fn Clip.plays(self, instant: Instant, source: Clip, in_source: Instant)
   @origin_of(instant).is_like(source.origin_of(in_source))
 }
 
+pub spec fn Clip.is_all_of(self, shot: Shot) -> Bool {
+  @length.ratio() == Ratio.whole(shot.last - shot.first + 1)
+    and every instant: Instant { @origin_of(instant) == Origin { shot, instant, route: [] } }
+}
+
 pub fn Clip.of_shot(shot: Shot) -> Clip {
-  claim result.length.ratio() == Ratio.whole(shot.last - shot.first + 1)
-  claim every instant: Instant {
-    result.origin_of(instant) == Origin { shot, instant, route: [] }
-  }
+  claim result.is_all_of(shot)
 
   Clip { length: Fraction.whole(shot.last - shot.first + 1), content: :footage(shot) }
+}
+
+pub spec fn Clip.is_trim_of(self, source: Clip, start: Ratio, end: Ratio) -> Bool {
+  @length.ratio().equals(end.minus(start)) and every instant: Instant {
+    @origin_of(instant) == source.origin_of(instant.shifted(start))
+  }
 }
 
 pub fn Clip.trimmed(take self, start: Fraction, end: Fraction) -> Clip {
   proved require start.ratio().top >= 0, start.ratio().is_below(end.ratio())
   proved require not @length.ratio().is_below(end.ratio())
-  claim result.length.ratio().equals(end.ratio().minus(start.ratio()))
-  claim every instant: Instant {
-    result.origin_of(instant) == (old self).origin_of(instant.shifted(start.ratio()))
-  }
+  claim result.is_trim_of(old self, start.ratio(), end.ratio())
 
   length = end.minus(start)
   prove start.ratio().plus(length.ratio()).equals(end.ratio())
@@ -120,21 +125,27 @@ pub fn Clip.trimmed(take self, start: Fraction, end: Fraction) -> Clip {
   Clip { length, content: :trimmed(Frozen.of(self), start) }
 }
 
+pub spec fn Clip.is_speed_change_of(self, source: Clip, speed: Ratio) -> Bool {
+  @length.ratio().times(speed).equals(source.length.ratio()) and every instant: Instant {
+    @origin_of(instant) == source.origin_of(instant.scaled(speed))
+  }
+}
+
 pub fn Clip.at_speed(take self, speed: Fraction) -> Clip {
   require speed.is_positive()
-  claim result.length.ratio().times(speed.ratio()).equals(old @length.ratio())
-  claim every instant: Instant {
-    result.origin_of(instant) == (old self).origin_of(instant.scaled(speed.ratio()))
-  }
+  claim result.is_speed_change_of(old self, speed.ratio())
 
   Clip { length: @length.divided_by(speed), content: :sped(Frozen.of(self), speed) }
 }
 
-pub fn Clip.reversed(take self) -> Clip {
-  claim result.length == old @length
-  claim every instant: Instant {
-    result.origin_of(instant) == (old self).origin_of(instant.mirrored(old @length.ratio()))
+pub spec fn Clip.is_reverse_of(self, source: Clip) -> Bool {
+  @length == source.length and every instant: Instant {
+    @origin_of(instant) == source.origin_of(instant.mirrored(@length.ratio()))
   }
+}
+
+pub fn Clip.reversed(take self) -> Clip {
+  claim result.is_reverse_of(old self)
 
   Clip { length: @length, content: :reversed(Frozen.of(self)) }
 }
@@ -148,13 +159,17 @@ fn Clip.followed_by(self, next: Clip, join: Join) -> Clip {
   }
 }
 
+pub spec fn Clip.is_hold_of(self, source: Clip, at: Int, extra: Int) -> Bool {
+  @length.ratio().equals(source.length.ratio().plus(Ratio.whole(extra)))
+    and every instant: Instant {
+      if is_from_start(instant) { @plays(instant, source, instant.without_hold(at, extra)) }
+    }
+}
+
 // Freezes the picture at frame `at` for `extra` frames, and then carries on from there.
 pub fn Clip.held(self, at: Size, extra: Size) -> Clip {
   proved require Ratio.whole(at).is_below(@length.ratio()), extra > 0
-  claim result.length.ratio().equals(@length.ratio().plus(Ratio.whole(extra)))
-  claim every instant: Instant {
-    if is_from_start(instant) { result.plays(instant, self, instant.without_hold(at, extra)) }
-  }
+  claim result.is_hold_of(self, at, extra)
 
   pause = Fraction.whole(at)
   still = Clip { length: Fraction.whole(extra), content: :still(Frozen.of(self), pause) }

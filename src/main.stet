@@ -63,7 +63,7 @@ spec fn is_comparison(
 
 fn Command.answer(self, cuts: CutList) -> Answer {
   claim if succeeds {
-    cuts.final_clips() returns clips and match self {
+    cuts.final_clips() returns clips and cuts.describes(clips) and match self {
       :list(_, options) =>
         result.exit_code == 0 and is_render_list(result.text, clips, options.spare, cuts.shot_names)
       :frames(_) =>
