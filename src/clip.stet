@@ -247,17 +247,10 @@ pub proof fn each_clip_has_its_own_routes(count: Int, a: Int, in_a: [Side], b: I
 
   middle = count / 2
   if count > 1 {
-    (route_a, route_b) = (route_to(a, count) + in_a, route_to(b, count) + in_b)
     if a < middle and b < middle {
       each_clip_has_its_own_routes(middle, a, in_a, b, in_b)
-      prove route_a[1..] == route_to(a, middle) + in_a
-        and route_b[1..] == route_to(b, middle) + in_b
     } else if a >= middle and b >= middle {
       each_clip_has_its_own_routes(count - middle, a - middle, in_a, b - middle, in_b)
-      prove route_a[1..] == route_to(a - middle, count - middle) + in_a
-        and route_b[1..] == route_to(b - middle, count - middle) + in_b
-    } else {
-      prove route_a[0] != route_b[0]
     }
   }
 }

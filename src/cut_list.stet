@@ -115,7 +115,6 @@ fn Event.clip(self, shots: [Shot], sequences: [Clip]) -> Clip {
     :sequence(index) => sequences[index]
   }
 
-  prove @source.gives(clip, shots, sequences)
   if @trim is some(trim) { clip = apply_trim(clip, trim, @line) }
   spec var steps: List<Clip> = [clip]
   for count, retime in @retimes {

@@ -28,21 +28,10 @@ pub proof fn equals_compare_alike(a: Ratio, b: Ratio, other: Ratio) {
   claim a.is_below(other) == b.is_below(other) and other.is_below(a) == other.is_below(b)
 }
 
-pub proof fn equals_is_transitive(a: Ratio, b: Ratio, c: Ratio) {
-  require a.bottom > 0, b.bottom > 0, c.bottom > 0, a.equals(b), b.equals(c)
-  claim a.equals(c)
-}
-
 pub proof fn sums_are_equal(total: Ratio, a: Ratio, b: Ratio, other_a: Ratio, other_b: Ratio) {
   require total.bottom > 0, a.bottom > 0, b.bottom > 0, other_a.bottom > 0, other_b.bottom > 0
   require total.equals(a.plus(b)), a.equals(other_a), b.equals(other_b)
   claim total.equals(other_a.plus(other_b))
-
-  prove a.plus(b).equals(other_a.plus(b))
-  prove other_a.plus(b).equals(other_a.plus(other_b))
-
-  equals_is_transitive(total, a.plus(b), other_a.plus(b))
-  equals_is_transitive(total, other_a.plus(b), other_a.plus(other_b))
 }
 
 pub spec fn Fraction.ratio(self) -> Ratio {

@@ -186,7 +186,6 @@ pub fn appearances(clip: Clip) -> List<Ticks> {
     if segments.get(index + 1) is some(next) and next.continues(segment) { continue }
 
     ticks = Ticks { start, end: segment.ticks.end }
-    proof appearances_never_overlap(clip, ticks)
     found.push(ticks)
     start = ticks.end
   }

@@ -26,10 +26,6 @@ pub fn rendered_frames(cuts: CutList, spare: FrameCount) -> Set<Frame> {
   lists = OldMapping.render_lists(cuts, spare)
   var frames = Set<Frame>()
   for index, shot in cuts.shots {
-    invariant every frame: Frame {
-      frames.has(frame) == (cuts.shots[..index].has(frame.shot) and has_frame(lists, frame))
-    }
-
     for done, number in lists[shot.id] {
       invariant every frame: Frame {
         frames.has(frame)

@@ -84,7 +84,6 @@ fn spare_frames(clip: Clip, shown: [Frame], count: FrameCount) -> Set<Frame> {
           and any done in appearances[..index] { is_just_outside(clip, done, frame, count) })
     }
 
-    prove appearances.has(ticks)
     proof an_appearance_is_a_slice(clip, shown, ticks, count)
     frames.extend(frames_around(shown[ticks.start..ticks.end], count))
   }

@@ -33,8 +33,6 @@ fn numbered_lines(shown: [Frame], shot_names: [Text]) -> Text {
 
   var text = ""
   for position, frame in shown {
-    invariant text == numbered(shown[..position], shot_names)
-
     text.add("{position} {shot_names[frame.shot.id]} {frame.number}\n")
   }
 

@@ -43,9 +43,6 @@ proof fn origins_are_alike(clip: Clip, a: Instant, b: Instant) {
 proof fn alike_in_frame(a: Instant, b: Instant, frame: Int) {
   require are_alike(a, b)
   claim a.is_in_frame(frame) == b.is_in_frame(frame)
-
-  fraction.equals_compare_alike(a.time, b.time, Ratio.whole(frame))
-  fraction.equals_compare_alike(a.time, b.time, Ratio.whole(frame + 1))
 }
 
 proof fn share_a_frame(a: Instant, b: Instant, frame_a: Int, frame_b: Int) {
@@ -151,12 +148,6 @@ proof fn plays_is_transitive(
 ) {
   require a.plays(in_a, b, in_b), b.plays(in_b, c, in_c)
   claim a.plays(in_a, c, in_c)
-
-  alike_is_transitive(
-    a.origin_of(in_a).instant,
-    b.origin_of(in_b).instant,
-    c.origin_of(in_c).instant,
-  )
 }
 
 proof fn forward_rounds_down(instant: Instant, frame: Int) {
@@ -167,10 +158,4 @@ proof fn forward_rounds_down(instant: Instant, frame: Int) {
 proof fn shows_what_it_plays(clip: Clip, tick: Int, source: Clip, source_tick: Int, frame: Frame) {
   require clip.plays(Instant.start_of(tick), source, Instant.start_of(source_tick))
   claim clip.shows(tick, frame) == source.shows(source_tick, frame)
-
-  alike_in_frame(
-    clip.origin_of(Instant.start_of(tick)).instant,
-    source.origin_of(Instant.start_of(source_tick)).instant,
-    frame.number - frame.shot.first,
-  )
 }

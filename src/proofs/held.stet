@@ -58,8 +58,6 @@ proof fn moved_back_and_on(instant: Instant, length: Ratio, at: Int, extra: Int)
   back = later.shifted(Ratio.whole(at))
   prove are_alike(back, instant)
   fraction.equals_compare_alike(back.time, instant.time, Ratio.whole(at))
-  fraction.equals_compare_alike(back.time, instant.time, Ratio.whole(at + extra))
-  retimes_keep_alike(back, instant, Ratio.whole(-extra))
 }
 
 proof fn opening_then_pause(

@@ -26,17 +26,4 @@ proof fn cuts_fall_between_segments(clip: Clip, segments: [Segment], index: Int)
   claim every tick in segment.ticks.start + 1..segment.ticks.end { not has_cut_at(clip, tick) }
   claim has_cut_at(clip, segment.ticks.end)
     == (index + 1 == segments.size or not segments[index + 1].continues(segment))
-
-  prove segment.is_part_of(clip)
-  if index + 1 < segments.size {
-    prove segments[index + 1].is_part_of(clip)
-      and segments[index + 1].ticks.start == segment.ticks.end
-  }
-}
-
-proof fn appearances_never_overlap(clip: Clip, ticks: Ticks) {
-  require is_appearance(clip, ticks)
-  claim every other: Ticks {
-    if is_appearance(clip, other) and ticks.start < other.end <= ticks.end { other == ticks }
-  }
 }

@@ -12,11 +12,7 @@ proof fn an_appearance_has_one_shot(clip: Clip, shown: [Frame], ticks: Ticks, ti
   decreases tick
   claim tick < shown.size and shown[tick].shot == shown[ticks.start].shot
 
-  if tick > ticks.start {
-    an_appearance_has_one_shot(clip, shown, ticks, tick - 1)
-    prove not mapping.has_cut_at(clip, tick)
-    prove clip.shows(tick, shown[tick]) and clip.shows(tick - 1, shown[tick - 1])
-  }
+  if tick > ticks.start { an_appearance_has_one_shot(clip, shown, ticks, tick - 1) }
 }
 
 proof fn an_appearance_is_a_slice(clip: Clip, shown: [Frame], ticks: Ticks, count: Int) {
@@ -29,12 +25,10 @@ proof fn an_appearance_is_a_slice(clip: Clip, shown: [Frame], ticks: Ticks, coun
     is_around(slice, frame, count) == is_just_outside(clip, ticks, frame, count)
   }
 
-  prove ticks.end <= shown.size
   prove every tick in ticks.start..ticks.end { shown[tick].shot == shown[ticks.start].shot } by {
     an_appearance_has_one_shot(clip, shown, ticks, tick)
   }
 
-  prove every i in 0..slice.size { clip.shows(ticks.start + i, slice[i]) }
   prove every seen in slice { shows_during(clip, ticks, seen) }
   prove every seen: Frame {
     if shows_during(clip, ticks, seen) { slice.has(seen) }
@@ -47,7 +41,6 @@ proof fn needed_is_near(final_cut: [Clip], spare: Size, frame: Frame) {
     is_on_screen(final_cut, seen) and is_near(frame, seen, spare)
   }
 
-  prove is_near(frame, frame, spare)
   prove every clip in final_cut {
     every ticks: Ticks {
       every seen: Frame {

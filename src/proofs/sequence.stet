@@ -9,8 +9,6 @@ proof fn lengths_add_up(clips: [Clip], middle: Int) {
   if middle < clips.size {
     shorter = clips[..clips.size - 1]
     lengths_add_up(shorter, middle)
-    prove shorter[..middle] == clips[..middle]
-    prove shorter[middle..] == clips[middle..][..clips.size - middle - 1]
     plus_is_associative(
       total_length(clips[..middle]),
       total_length(shorter[middle..]),
@@ -28,7 +26,6 @@ proof fn one_clip_is_a_sequence(clips: [Clip]) {
   claim clips[0].is_sequence_of(clips)
 
   prove total_length(clips[..0]) == Ratio.whole(0)
-  prove total_length(clips) == clips[0].length.ratio()
   prove every instant: Instant {
     if is_from_start(instant) { clips[0].plays_in_turn(clips, 0, instant) }
   } by {
@@ -43,11 +40,8 @@ proof fn stays_inside_its_sequence(clips: [Clip], index: Int, instant: Instant, 
 
   start = total_length(clips[..index])
   end = total_length(clips[..index + 1])
-  prove clips[..index + 1][..index] == clips[..index]
-  prove end == start.plus(clips[index].length.ratio())
   lengths_add_up(clips, index + 1)
   prove not total_length(clips).is_below(end)
-  fraction.equals_compare_alike(length, total_length(clips), end)
   trim_stays_inside(instant, clips[index].length.ratio(), start, length)
 }
 
@@ -61,7 +55,6 @@ proof fn moved_past_the_first(instant: Instant, start: Ratio, offset: Ratio, fir
   )
 
   inside = instant.shifted(start)
-  prove instant.shifted(offset.plus(start)) == inside.shifted(offset)
   moved_on_and_back(inside, offset, first)
 }
 
@@ -69,8 +62,6 @@ proof fn moved_on_and_back(instant: Instant, offset: Ratio, first: Ratio) {
   require offset.bottom > 0, first.bottom > 0, is_from_start(instant), first.equals(offset)
   claim not instant.shifted(offset).is_before(first)
   claim are_alike(instant.shifted(offset).shifted(first.negated()), instant)
-
-  fraction.equals_compare_alike(first, offset, instant.shifted(offset).time)
 }
 
 proof fn halves_make_a_sequence(
