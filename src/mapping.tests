@@ -34,6 +34,7 @@ test "a join inside a sequence can fall between two frames" {
 }
 
 test "only the parts that are sampled are visited" {
+  set_time_limit(120s)  // It's only slow under --coverage.
   var clip = footage(1, 3)
   for _ in 0..100 { clip = Clip.sequence([clip, clip]) }
   expect numbers(clip.reversed().trimmed(exactly("0"), exactly("4"))) == [3, 2, 1, 3]
