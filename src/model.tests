@@ -21,9 +21,6 @@ pub data EventPlan { source: u8, trim: (u8, u8)?, retimes: [RetimePlan?; 3] }
 pub type SequencePlan = List<EventPlan> where 1 <= it.size <= 3
 pub data Plan { inner: SequencePlan, outer: SequencePlan, final_cut: SequencePlan }
 
-// A speed that would slow a clip down past this many frames is turned upside down.
-const max_slowed_frames = 300
-
 data Model { cuts: CutList, nudge: Integer, one_frame: Integer }
 
 // The nudge is a multiple of every speed's terms, so each division is exact, and it's such a small
@@ -131,14 +128,15 @@ fn frame_count(cuts: CutList, event: Event) -> Int {
   model.frames(model.length(event, event.retimes), :ceiling)
 }
 
-fn planned_speed(top: Int, bottom: Int, count: Int) -> Retime {
-  is_too_slow = top < bottom and count * bottom > max_slowed_frames * top
+// A speed that would slow a clip of `count` frames down past `longest` is turned upside down.
+fn planned_speed(top: Int, bottom: Int, count: Int, longest: Int) -> Retime {
+  is_too_slow = top < bottom and count * bottom > longest * top
   (above, below) = if is_too_slow { (bottom, top) } else { (top, bottom) }
   :speed(Fraction.whole(above).divided_by(Fraction.whole(below)))
 }
 
 // Brings a plan's numbers into range, so that every plan gives a valid event.
-fn planned_event(cuts: CutList, plan: EventPlan, line: Int) -> Event {
+fn planned_event(cuts: CutList, plan: EventPlan, line: Int, longest: Int) -> Event {
   choice = Int(plan.source) % (cuts.sequences.size + cuts.shots.size)
   source: Source = if choice < cuts.sequences.size {
     :sequence(choice)
@@ -156,9 +154,9 @@ fn planned_event(cuts: CutList, plan: EventPlan, line: Int) -> Event {
   for planned in plan.retimes {
     count = frame_count(cuts, event)
     event.retimes.push(match planned else continue {
-      :speed(top, bottom) => planned_speed(top, bottom, count)
-      :ratio(top, bottom) => planned_speed(top, bottom, count)
-      :percent(hundredths) => planned_speed(hundredths, 100_00, count)
+      :speed(top, bottom) => planned_speed(top, bottom, count, longest)
+      :ratio(top, bottom) => planned_speed(top, bottom, count, longest)
+      :percent(hundredths) => planned_speed(hundredths, 100_00, count, longest)
       :reverse => :reverse
       :hold(at, extra) => :hold(Int(at) % count, extra)
     })
@@ -167,15 +165,15 @@ fn planned_event(cuts: CutList, plan: EventPlan, line: Int) -> Event {
   event
 }
 
-fn planned_events(cuts: CutList, plans: [EventPlan]) -> List<Event> {
+fn planned_events(cuts: CutList, plans: [EventPlan], longest: Int) -> List<Event> {
   List.filled_by(
     plans.size,
-    index => planned_event(cuts, plans[index], (cuts.sequences.size + 1) * 10 + index),
+    index => planned_event(cuts, plans[index], (cuts.sequences.size + 1) * 10 + index, longest),
   )
 }
 
 // Two of the shots have the same frame numbers, and the names aren't in alphabetical order.
-pub fn Plan.cut_list(self) -> CutList {
+pub fn Plan.cut_list(self, longest: Int = 300) -> CutList {
   var cuts = CutList {
     shots: [
       Shot { id: 0, first: 1001, last: 1020 },
@@ -185,9 +183,9 @@ pub fn Plan.cut_list(self) -> CutList {
     shot_names: ["wide", "close", "pan"],
   }
 
-  cuts.sequences.push(planned_events(cuts, @inner))
-  cuts.sequences.push(planned_events(cuts, @outer))
-  cuts.final_cut = planned_events(cuts, @final_cut)
+  cuts.sequences.push(planned_events(cuts, @inner, longest))
+  cuts.sequences.push(planned_events(cuts, @outer, longest))
+  cuts.final_cut = planned_events(cuts, @final_cut, longest)
   cuts
 }
 

@@ -3,6 +3,7 @@ import ./old_model
 import ./parser
 import ./render_list { RenderList }
 import ./report
+import ./shot { max_frames }
 
 fn old_list(clip: Str) -> Text {
   cuts = parser.parse("rate 24\nshot unused 0-9\nshot a 0-9\nfinal\nclip a {clip}")
@@ -55,6 +56,6 @@ test "the two mappings agree where rounding can't matter" (generated: Plan, spar
   use_half_speed(edit plan.inner)
   use_half_speed(edit plan.outer)
   use_half_speed(edit plan.final_cut)
-  cuts = plan.cut_list()
+  cuts = plan.cut_list(longest: max_frames)  // So that no half speed is turned into a double one.
   expect rendered_frames(cuts, spare % 4) == RenderList(cuts.final_clips(), spare % 4).frames
 }
