@@ -68,20 +68,29 @@ Retimes apply from left to right. `#` starts a comment.
 
 ## What's proved
 
-These hold for any nesting of trims, speeds, reverses, holds and sequences. What those mean is defined by `Clip.origin_of`, in src/clip.stet.
+The proofs start from the edit that the parser returns, and end at the text that's printed. They hold for any nesting of trims, speeds, reverses, holds and sequences.
 
-- **Every frame that the final cut samples is in the render list,** and the ranges hold exactly the list's frames. With `--spare 0`, it has no others.
+- **Every frame that the final cut samples is in the render list.**
 - **Rounding happens once.** Each frame on screen is the one that holds the exact position, after every retime.
 - **Reversing a clip twice gives exactly its original frames,** in the same order.
+- **Each retime shows the right frames, for the right length of time.** A trim opens on its in point, a speed steps through its source at that rate, a reverse plays from the end, and a hold repeats the frame that it names. A line's retimes apply from left to right, and a sequence plays each of its clips in full, in order. `CutList.describes`, in src/cut_list.stet, defines all this.
+- **The list has the spare frames at each cut, and no other frame that's off screen,** for any `--spare`. There's a cut wherever one clip line gives way to another, at any depth, and a hold neither adds nor hides one. No listed frame is more than `--spare` from one that's on screen.
 - The list never has a frame that's outside its shot.
-- The comparison finds exactly the frames that are in one list and not the other, and never calls one that's on screen needless.
+- `list` prints ranges that hold exactly the list's frames, each after its own shot's name. `frames` prints each frame of the final cut once, in order.
+- `compare` prints exactly the frames that are in only one of the render list and the lists that the Python returned, each under the right heading and name. It never calls a frame that's on screen needless. Unless there's an error, it exits with 0 if the lists agree, and 1 if they don't.
 - Only `compare` runs the old mapping.
+
+The proofs are about runs that finish without an error. They don't rule out a panic, running out of memory, or running out of stack, as a clip with 200,000 retimes does.
 
 ## What's only tested
 
-- Reading a cut list, and building from it the clips that the proofs start from. Generated edits are compared with a slow model, and a feature-length one with Python's own fractions.
-- Finding the cuts, and so which spare frames are added. That's compared with the model too.
-- The printed text, the messages and the exit codes.
-- All of the Python.
+- Reading the command line and the cut list, including timecodes, speeds and which name goes with which shot. Generated edits are written out at every rate, with `at` and drop-frame, and have to read back the same.
+- That a valid cut list is accepted, that one that's too long is refused, and the messages and exit codes for errors.
+- The order of a list's lines and ranges, that a shot has one line, and that no frame is printed twice.
+- All of the Python. The old mapping is compared with a model of its rounding, on generated nested edits and on every whole percentage from 10% to 300%.
 
-Reducing a fraction relies on a library's greatest common divisor, so each call checks that it divides evenly. The proofs are about runs that finish, and don't rule out a panic or running out of memory.
+All three commands also run on generated cut lists, and what they print is compared with slow models. A feature-length edit is compared with Python's own fractions.
+
+## What's checked at run time
+
+Reducing a fraction relies on a library's greatest common divisor, so each call checks that it divides evenly.
