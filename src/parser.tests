@@ -107,3 +107,10 @@ test "a damaged list is mapped or refused, with no panic" (changes: [(u8, u8); 2
   clips = parse(words.join(" ")).final_clips() catch _ { return }
   expect clips.all(clip => not mapping.frames(clip).is_empty())
 }
+
+test "a # in a name is refused, since it would hide the clip's retimes" {
+  message = "a name can't have a #, and a comment after it needs a space first"
+  expect complaint("sequence take#1|clip a speed 2|final|clip take#1 speed 1/2") == "3: {message}"
+  expect complaint("final|clip a#2 speed 2") == "4: {message}"
+  expect complaint("final#cut|clip a #2|clip a reverse#again") == "accepted"
+}
