@@ -114,3 +114,20 @@ test "a # in a name is refused, since it would hide the clip's retimes" {
   expect complaint("final|clip a#2 speed 2") == "4: {message}"
   expect complaint("final#cut|clip a #2|clip a reverse#again") == "accepted"
 }
+
+test "whatever is in a name, the edit reads back the same or is refused" (
+  plan: Plan,
+  style: Style,
+  drawn: Char,
+) {
+  cuts = plan.cut_list()
+  text = style.write(cuts)
+  for char in List.filled_by(128, code => Char(u8(code))) + [drawn] {
+    parsed = parse(text.replace("reel0", "reel0{char}b")) catch _ {
+      expect char is ' ' | '#' or char.is_unsafe_to_print()
+      continue
+    }
+
+    expect parsed == cuts
+  }
+}
