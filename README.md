@@ -58,7 +58,7 @@ This is examples/trailer.cut.
 | `final` | The clips below are the final cut. |
 | `clip NAME [IN OUT] [RETIME]...` | All of a shot or a sequence, or the part from IN up to, but not including, OUT. |
 
-Retimes apply from left to right. `#` starts a comment.
+Retimes apply from left to right. `#` starts a comment. It's refused in a name, or right after one with no space between.
 
 | Retime | Meaning |
 |-|-|

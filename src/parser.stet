@@ -152,11 +152,27 @@ fn Parser.end_block(edit self) {
   }
 }
 
+// Returns the words before any comment.
+fn Parser.words_of(self, line: Str) -> List<Str> {
+  from line
+
+  (before, comment) = line.cut('#')
+  words = before.words().list()
+  if comment is none { return words }
+
+  // In `clip take#2 speed 2`, the editor didn't mean to comment out the speed.
+  if words is ["shot" | "sequence" | "clip", name] and before.ends_with(name) {
+    fail @mistake("a name can't have a #, and a comment after it needs a space first")
+  }
+
+  words
+}
+
 pub fn parse(text: Str) -> CutList {
   var parser = Parser {}
   for index, line in text.trim_prefix("\u{feff}").lines() {
     parser.line = index + 1
-    words = line.cut('#').0.words().list()
+    words = parser.words_of(line)
     keyword = words.first() else continue
     if keyword != "clip" { parser.end_block() }
 
