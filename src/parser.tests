@@ -131,3 +131,8 @@ test "whatever is in a name, the edit reads back the same or is refused" (
     expect parsed == cuts
   }
 }
+
+test "a comment that ends with a lone CR doesn't hide the next clip" {
+  expect complaint("final|clip a speed 2 # fast\rclip a") == "4: a line has to end with LF or CR LF"
+  expect complaint("final|clip a speed 2 # fast\r\r|clip a # slow\r") == "accepted"
+}
