@@ -136,3 +136,38 @@ test "a comment that ends with a lone CR doesn't hide the next clip" {
   expect complaint("final|clip a speed 2 # fast\rclip a") == "4: a line has to end with LF or CR LF"
   expect complaint("final|clip a speed 2 # fast\r\r|clip a # slow\r") == "accepted"
 }
+
+// These are all of Unicode's line breaks.
+const line_breaks: List<Text> = [
+  "\n",
+  "\r\n",
+  "\r",
+  "\x0b",
+  "\x0c",
+  "\u{85}",
+  "\u{2028}",
+  "\u{2029}",
+]
+
+test "however a comment ends, the edit reads back the same or is refused" (
+  plan: Plan,
+  style: Style,
+) {
+  cuts = plan.cut_list()
+  text = style.write(cuts)
+  lines = text.lines()
+  for next in 1..lines.size {
+    if lines[next].is_empty() { continue }
+
+    for ending in line_breaks {
+      parsed = parse(
+        lines[..next].join("\n") + " # note" + ending + lines[next..].join("\n")
+      ) catch _ {
+        expect not ending.ends_with("\n")
+        continue
+      }
+
+      expect parsed == cuts
+    }
+  }
+}
