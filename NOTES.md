@@ -21,6 +21,7 @@
 - A clip that's too brief to be sampled gets no frames, not even spare ones.
 - Shots are listed in the order that they're declared, and one with no frames is left out.
 - A name is one word, and has to be declared before it's used. A cut list has one rate.
+- A cut list is UTF-8, and its lines end with LF or CR LF. A comment that runs on past any other line break is refused.
 - A speed is above 0, and is taken as written, so 33.33% isn't 1/3.
 - Frame numbers run from 0 to 999,999,999. The final cut, a hold and `--spare` are each at most 5,184,000 frames, which is the day that timecodes can count at 60 a second.
 - The old mapping samples the same instant and adds spare frames by the same rule, so each difference comes from its rounding or its floating point. If it fails, `compare` exits with 2.

@@ -152,13 +152,20 @@ fn Parser.end_block(edit self) {
   }
 }
 
+fn is_line_break(char: Char) -> Bool { char is '\n'..='\r' | '\u{85}' | '\u{2028}' | '\u{2029}' }
+
 // Returns the words before any comment.
 fn Parser.words_of(self, line: Str) -> List<Str> {
   from line
 
-  (before, comment) = line.cut('#')
+  (before, after) = line.cut('#')
   words = before.words().list()
-  if comment is none { return words }
+  comment = after else return words
+
+  // A text editor may show what follows such a break as a line of its own.
+  if comment.trim_end().chars.any(is_line_break) {
+    fail @mistake("a line has to end with LF or CR LF")
+  }
 
   // In `clip take#2 speed 2`, the editor didn't mean to comment out the speed.
   if words is ["shot" | "sequence" | "clip", name] and before.ends_with(name) {
