@@ -1,5 +1,5 @@
 #!/usr/bin/env python3
-"""Runs the built program on a feature film, checked by Python's fractions, and on the longest cut."""
+"""Runs the built program on a feature film, checked by Python's fractions, and on huge cuts."""
 
 import math
 import os
@@ -43,5 +43,11 @@ def check_longest():
     assert run("list", [*lines, "clip a speed 5184000"]) == (2, "")
 
 
+def check_many_reverses():
+    lines = ["shot a 1-3", "final", "clip a" + " reverse" * 200_000]
+    assert run("frames", lines) == (0, "0 a 1\n1 a 2\n2 a 3\n")
+
+
+check_many_reverses()
 check_feature()
 check_longest()
