@@ -48,6 +48,18 @@ def check_many_reverses():
     assert run("frames", lines) == (0, "0 a 1\n1 a 2\n2 a 3\n")
 
 
+def check_deepest():
+    """Each way of nesting, too deep for a recursion. None changes the first three frames."""
+    depth, trim = 300_000, "00:00:00:00 00:00:00:03"
+    for step in [trim, "speed 1", "reverse", "hold 00:00:00:02 for 1", "\nclip s0"]:
+        lines = ["rate 24", "shot s0 1-3"]
+        lines += [f"sequence s{level + 1}\nclip s{level} {step}" for level in range(depth)]
+        lines += ["final", f"clip s{depth} {trim}"]
+        assert run("frames", lines) == (0, "0 s0 1\n1 s0 2\n2 s0 3\n"), step
+    assert run("compare", lines)[0] == 0
+
+
+check_deepest()
 check_many_reverses()
 check_feature()
 check_longest()
