@@ -4,67 +4,113 @@ part proofs/mapping
 import ./clip as clips { Clip, Join, Origin, Side }
 import ./fraction { Ratio }
 import ./playhead { Instant, Playhead, Ticks }
+import ./route { Route }
 import ./shot { Frame, FrameCount, Shot }
 
 // A stretch of the final cut that plays one shot at one speed, with all its retimes combined.
 // Neighbors with the same route have no cut between them.
-data Segment { ticks: Ticks, shot: Shot, playhead: Playhead, route: List<Side> }
+data Segment { ticks: Ticks, shot: Shot, playhead: Playhead, route: Route }
 
 fn Segment.frame_at(self, tick: Int) -> Frame {
   Frame { shot: @shot, number: @shot.first + @playhead.frame_at(tick) }
 }
 
-fn route_through(route: [Side], join: Join, side: Side) -> List<Side> {
-  claim result == route + join.route_to(side)
-
-  if join is :cut { route + [side] } else { route }
-}
-
-spec fn Segment.agrees_with(self, clip: Clip, playhead: Playhead, outer: [Side]) -> Bool {
+spec fn Segment.agrees_with(self, whole: Clip) -> Bool {
   every tick in @ticks.start..@ticks.end {
-    clip.origin_of(playhead.at(tick)).under(outer)
-      == Origin { shot: @shot, instant: @playhead.at(tick), route: @route }
+    whole.origin_of(Instant.start_of(tick))
+      == Origin { shot: @shot, instant: @playhead.at(tick), route: @route.sides() }
   }
 }
 
-spec fn fill_in_order(segments: [Segment], ticks: Ticks) -> Bool {
-  if segments.is_empty() { return ticks.start == ticks.end }
+// A stretch of the final cut that has only been followed down as far as `clip`.
+data Stretch { ticks: Ticks, clip: Frozen<Clip>, playhead: Playhead, route: Route }
 
-  segments[0].ticks.start == ticks.start
-    and segments[segments.size - 1].ticks.end == ticks.end
+spec fn Stretch.agrees_with(self, whole: Clip) -> Bool {
+  every tick in @ticks.start..@ticks.end {
+    whole.origin_of(Instant.start_of(tick))
+      == @clip.origin_of(@playhead.at(tick)).under(@route.sides())
+  }
+}
+
+fn Stretch.down_to(self, take clip: Frozen<Clip>, take playhead: Playhead) -> Stretch {
+  Stretch { ticks: @ticks, clip, playhead, route: @route }
+}
+
+// Returns the parts on each side of a join, in the order that they're played. Either may be empty.
+fn Stretch.split(
+  self,
+  first: Frozen<Clip>,
+  second: Frozen<Clip>,
+  join: Join,
+) -> (Stretch, Stretch) {
+  (in_first, in_second) = @playhead.split(@ticks, first.length)
+  of_first = Stretch {
+    ticks: in_first,
+    clip: first,
+    playhead: @playhead,
+    route: @route.through(join, :first),
+  }
+
+  of_second = Stretch {
+    ticks: in_second,
+    clip: second,
+    playhead: @playhead.shifted(first.length.negated()),
+    route: @route.through(join, :second),
+  }
+
+  if @playhead.direction is :forward { (of_first, of_second) } else { (of_second, of_first) }
+}
+
+// Whether the segments fill the first `count` ticks, one after another.
+spec fn fill_in_order(segments: [Segment], count: Int) -> Bool {
+  if segments.is_empty() { return count == 0 }
+
+  segments[0].ticks.start == 0
+    and segments[segments.size - 1].ticks.end == count
+    and (every segment in segments { segment.ticks.start < segment.ticks.end <= count })
     and every i in 1..segments.size { segments[i - 1].ticks.end == segments[i].ticks.start }
 }
 
-// Carries the playhead down through the clip's retimes, and splits the ticks at each join.
-fn compose(clip: Clip, playhead: Playhead, ticks: Ticks, route: [Side]) -> List<Segment> {
-  claim fill_in_order(result, ticks)
-  claim every segment in result {
-    ticks.start <= segment.ticks.start < segment.ticks.end <= ticks.end
-  }
+// Carries a playhead down through the clip's retimes, and splits its `count` ticks at each join.
+// Clips can nest too deep for a recursion, so what's left to do is in a list, with the earliest
+// last.
+fn compose(whole: Clip, count: Size) -> List<Segment> {
+  claim fill_in_order(result, count)
+  claim every segment in result { segment.agrees_with(whole) }
 
-  claim every segment in result { segment.agrees_with(clip, playhead, route) }
+  all_ticks = Ticks { start: 0, end: count }
+  var segments = List<Segment>()
+  var pending: List<Stretch> = [
+    Stretch { ticks: all_ticks, clip: Frozen.of(whole), playhead: Playhead.new(), route: :top },
+  ]
+  while pending.pop() is some(stretch) {
+    invariant fill_in_order(segments, pending.last()?.ticks.start else count)
+    invariant every index, left in pending {
+      left.ticks.end == if index == 0 { count } else { pending[index - 1].ticks.start }
+    }
 
-  if ticks.start == ticks.end { return [] }
+    invariant every segment in segments { segment.agrees_with(whole) }
+    invariant every left in pending { left.agrees_with(whole) }
 
-  match clip.content {
-    :footage(shot) => [Segment { ticks, shot, playhead: copy playhead, route: copy route }]
-    :trimmed(source, start) => compose(source.value, playhead.shifted(start), ticks, route)
-    :sped(source, speed) => compose(source.value, playhead.scaled(speed), ticks, route)
-    :reversed(source) => compose(source.value, playhead.mirrored(source.length), ticks, route)
-    :still(source, at) => compose(source.value, Playhead.parked(at), ticks, route)
-    :joined(first, second, join) => {
-      (in_first, in_second) = playhead.split(ticks, first.length)
-      of_first = compose(first.value, playhead, in_first, route_through(route, join, :first))
-      past_first = playhead.shifted(first.length.negated())
-      of_second = compose(second.value, past_first, in_second, route_through(route, join, :second))
+    Stretch { ticks, clip, playhead, route } = stretch
+    if ticks.start == ticks.end { continue }
 
-      // Each side's segments only cover ticks at which the whole clip is on that side.
-      prove every segment in of_first { segment.agrees_with(clip, playhead, route) }
-      prove every segment in of_second { segment.agrees_with(clip, playhead, route) }
-
-      if playhead.direction is :forward { of_first + of_second } else { of_second + of_first }
+    match clip.content {
+      :footage(shot) => segments.push(Segment { ticks, shot, playhead, route })
+      :trimmed(source, start) => pending.push(stretch.down_to(source, playhead.shifted(start)))
+      :sped(source, speed) => pending.push(stretch.down_to(source, playhead.scaled(speed)))
+      :reversed(source) => pending.push(stretch.down_to(source, playhead.mirrored(source.length)))
+      :still(source, at) => pending.push(stretch.down_to(source, Playhead.parked(at)))
+      :joined(first, second, join) => {
+        (earlier, later) = stretch.split(first, second, join)
+        prove earlier.agrees_with(whole) and later.agrees_with(whole)
+        pending.push(later)
+        pending.push(earlier)
+      }
     }
   }
+
+  segments
 }
 
 // A clip in the final cut fills every frame that starts before it ends. Returns none if that's more
@@ -81,7 +127,7 @@ pub fn frame_count(clip: Clip) -> FrameCount? {
 
 fn segments_of(clip: Clip) -> List<Segment> {
   count = frame_count(clip) else panic("a final cut that's too long is refused when it's read")
-  compose(clip, Playhead.new(), Ticks { start: 0, end: count }, [])
+  compose(clip, count)
 }
 
 // Whether the clip fills this frame of the final cut, which it does if that starts before it ends.
@@ -164,7 +210,7 @@ pub spec fn is_appearance(clip: Clip, ticks: Ticks) -> Bool {
 }
 
 fn Segment.continues(self, previous: Segment) -> Bool {
-  @shot == previous.shot and @route == previous.route
+  @shot == previous.shot and @route.is_same_as(previous.route)
 }
 
 pub fn appearances(clip: Clip) -> List<Ticks> {

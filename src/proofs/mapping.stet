@@ -14,7 +14,7 @@ spec fn are_segments_of(segments: [Segment], clip: Clip) -> Bool {
 spec fn Segment.is_part_of(self, clip: Clip) -> Bool {
   @ticks.start < @ticks.end and every tick in @ticks.start..@ticks.end {
     origin = clip.origin_of(Instant.start_of(tick))
-    fills(clip, tick) and origin.shot == @shot and origin.route == @route
+    fills(clip, tick) and origin.shot == @shot and origin.route == @route.sides()
   }
 }
 
