@@ -76,7 +76,7 @@ The proofs start from the edit that the parser returns, and end at the text that
 - **Each retime shows the right frames, for the right length of time.** A trim opens on its in point, a speed steps through its source at that rate, a reverse plays from the end, and a hold repeats the frame that it names. A line's retimes apply from left to right, and a sequence plays each of its clips in full, in order. `CutList.describes`, in src/cut_list.stet, defines all this.
 - **The list has the spare frames at each cut, and no other frame that's off screen,** for any `--spare`. There's a cut wherever one clip line gives way to another, at any depth, and a hold neither adds nor hides one. No listed frame is more than `--spare` from one that's on screen.
 - The list never has a frame that's outside its shot.
-- `list` prints ranges that hold exactly the list's frames, each after its own shot's name. `frames` prints each frame of the final cut once, in order.
+- `list` prints ranges that hold exactly the list's frames, each after its own shot's name. A range runs upward, and holds both of its ends. `frames` prints each frame of the final cut once, in order.
 - `compare` prints exactly the frames that are in only one of the render list and the lists that the Python returned, each under the right heading and name. It never calls a frame that's on screen needless. Unless there's an error, it exits with 0 if the lists agree, and 1 if they don't.
 - Only `compare` runs the old mapping.
 

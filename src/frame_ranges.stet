@@ -2,7 +2,16 @@
 import ./shot { Frame, Shot }
 
 // Every `step`th frame from `first` to `last`, including both.
-pub data Range { shot: Shot, first: Int, last: Int, step: Int } where step >= 1
+pub type Range {
+  pub readonly shot: Shot,
+  pub readonly first: Int,
+  pub readonly last: Int,
+  pub readonly step: Int,
+}
+  claim @step >= 1
+
+  // Both ends are in the range. A render farm could take 9-3 or 1-4x2 to mean other frames.
+  claim @first <= @last and (@last - @first) % @step == 0
 
 pub spec fn Range.has(self, frame: Frame) -> Bool {
   frame.shot == @shot and @first <= frame.number <= @last and (frame.number - @first) % @step == 0
