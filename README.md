@@ -78,14 +78,15 @@ The proofs start from the edit that the parser returns, and end at the text that
 - The list never has a frame that's outside its shot.
 - `list` prints ranges that hold exactly the list's frames, each after its own shot's name. A range runs upward, and holds both of its ends. `frames` prints each frame of the final cut once, in order.
 - `compare` prints exactly the frames that are in only one of the render list and the lists that the Python returned, each under the right heading and name. It never calls a frame that's on screen needless. Unless there's an error, it exits with 0 if the lists agree, and 1 if they don't.
+- Once its command line is accepted, a command that reports an error exits with 2.
 - Only `compare` runs the old mapping.
 
-The proofs are about runs that finish without an error. They don't rule out a panic, or running out of memory or stack.
+The proofs about frames cover runs that finish without an error. They don't rule out a panic, or running out of memory or stack.
 
 ## What's only tested
 
 - Reading the command line and the cut list, including timecodes, speeds and which name goes with which shot. Generated edits are written out at every rate, with `at` and drop-frame, and have to read back the same.
-- That a valid cut list is accepted, that one that's too long is refused, and the messages and exit codes for errors.
+- That a valid cut list is accepted, that one that's too long is refused, the messages for errors, and the exit codes for a bad command line or a closed pipe.
 - That nesting has no limit. Each kind is run 300,000 deep.
 - The order of a list's lines and ranges, that a shot has one line, and that no frame is printed twice.
 - All of the Python. The old mapping is compared with a model of its rounding, on generated nested edits and on every whole percentage from 10% to 300%.

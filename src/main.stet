@@ -122,6 +122,19 @@ fn run(command: Command) -> u8 {
 fn report_error(message: Str) -> u8 { io.report(2, "retime: {system.unquoted_line(message)}") }
 
 fn main() -> u8 {
+  claim before run(asked) {
+    any cli.read<Command>(_, _, _, _, _) returned given { given == asked }
+  }
+
+  // **The exit code** is the answer's, and a run that fails never looks like one that worked.
+  claim every run(_) returned exit_code { result == exit_code }
+  claim if run failed { result == 2 }
+  claim if cli.read<Command> returned _ { run.calls.size == 1 }
+
+  // Nothing else gets into the list.
+  claim not run returned _
+    or any Command.answer(_, _) returned answer { io.printed() == answer.text.bytes }
+
   command = cli.read<Command>("retime") catch e { return cli.report(e) }
   run(command) catch e {
     match e {
