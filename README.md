@@ -88,7 +88,7 @@ The proofs about frames cover runs that finish without an error. They don't rule
 - Reading the command line and the cut list, including timecodes, speeds and which name goes with which shot. Generated edits are written out at every rate, with `at` and drop-frame, and have to read back the same.
 - That a valid cut list is accepted, that one that's too long is refused, the messages for errors, and the exit codes for a bad command line or a closed pipe.
 - That nesting has no limit. Each kind is run 300,000 deep.
-- The order of a list's lines and ranges, that a shot has one line, and that no frame is printed twice.
+- That a shot has one line, and that each range is printed once, in the order it was found. It's proved that they're found in order, with no overlap.
 - All of the Python. The old mapping is compared with a model of its rounding, on generated nested edits and on every whole percentage from 10% to 300%.
 
 All three commands also run on generated cut lists, and what they print is compared with slow models. A feature-length edit is compared with Python's own fractions.

@@ -45,6 +45,8 @@ fn continues(frames: [Frame], index: Size, step: Int) -> Bool {
 fn next_range(frames: [Frame], start: Size) -> (Range, Size) {
   require start < frames.size
   claim start < result.1 <= frames.size
+  claim frames[start] == Frame { shot: result.0.shot, number: result.0.first }
+  claim frames[result.1 - 1] == Frame { shot: result.0.shot, number: result.0.last }
   claim every frame: Frame { result.0.has(frame) == frames[start..result.1].has(frame) }
 
   first = frames[start]
@@ -68,16 +70,35 @@ fn next_range(frames: [Frame], start: Size) -> (Range, Size) {
   if step == 1 or end - start >= 3 { (range, end) } else { (single, start + 1) }
 }
 
-// Returns the ranges in order, shot by shot.
+// Whether the ranges go shot by shot, and each ends before any later one of its shot starts.
+spec fn are_in_order(ranges: [Range]) -> Bool {
+  every index, later in ranges {
+    every earlier in ranges[..index] {
+      earlier.shot.id <= later.shot.id
+        and if earlier.shot == later.shot { earlier.last < later.first }
+    }
+  }
+}
+
 pub fn of(frames: Set<Frame>) -> List<Range> {
   // The ranges hold all of the frames, and no others.
   claim every frame: Frame { result.any(range => range.has(frame)) == frames.has(frame) }
+
+  // No frame is asked for twice.
+  claim are_in_order(result)
 
   sorted = frames.keys().sorted_by(frame => (frame.shot.id, frame.number))
   var ranges = List<Range>(), start = 0
   while start < sorted.size {
     invariant every frame: Frame {
       ranges.any(range => range.has(frame)) == sorted[..start].has(frame)
+    }
+
+    invariant are_in_order(ranges)
+    invariant every done in ranges {
+      every frame in sorted[start..] {
+        done.shot.id <= frame.shot.id and if done.shot == frame.shot { done.last < frame.number }
+      }
     }
 
     (range, end) = next_range(sorted, start)
