@@ -171,3 +171,11 @@ test "however a comment ends, the edit reads back the same or is refused" (
     }
   }
 }
+
+// Stet doesn't damage the input of a test that runs Python, so this does it by hand.
+test "a list with one character changed is mapped or refused, with no panic" (drawn: Char) {
+  for at in 0..example.size {
+    clips = parse("{example[..at]}{drawn}{example[at + 1..]}").final_clips() catch _ { continue }
+    expect clips.all(clip => not mapping.frames(clip).is_empty())
+  }
+}
