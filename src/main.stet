@@ -122,6 +122,7 @@ fn run(command: Command) -> u8 {
 fn report_error(message: Str) -> u8 { io.report(2, "retime: {system.unquoted_line(message)}") }
 
 fn main() -> u8 {
+  claim never uses OldMapping except [run]
   claim before run(asked) {
     any cli.read<Command>(_, _, _, _, _) returned given { given == asked }
   }
