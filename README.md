@@ -33,6 +33,12 @@ Building takes Python 3.11 or later and a C compiler. Ship the whole of out/, wh
 
 The exit code is 1 if `compare` finds a difference, and 2 for an error, such as a mistake in the cut list.
 
+A feature with 3,000 different speeds takes under a second, but some things cost more than their size suggests:
+
+- Time grows with the square of the holds on one clip, so 4,000 take 10 s. It grows faster still with speeds that alternate with reverses, where 800 of each take 5 s.
+- Time and memory grow with the square of the different speeds in one sequence. 6,000 of 16 digits each take 9 s and 950 MB.
+- Spare frames are counted one by one at each cut. `--spare 100000` takes 18 s for 3,000 cuts of one very long shot.
+
 ## Cut lists
 
 This is examples/trailer.cut.

@@ -50,6 +50,7 @@ pub spec fn Instant.without_hold(self, at: Int, extra: Int) -> Instant {
 }
 
 // A *tick* is a frame of the final cut. At each, the time is (origin + tick * step) / denominator.
+// That isn't kept in lowest terms, since reducing it makes a sequence of many speeds much slower.
 pub type Playhead {
   origin: Integer,
   step: Integer,
