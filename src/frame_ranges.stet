@@ -57,10 +57,8 @@ fn next_range(frames: [Frame], start: Size) -> (Range, Size) {
 
   var range = Range { ..single, step }, end = start + 1
   while continues(frames, end - 1, step) and (step == 1 or not continues(frames, end, 1)) {
-    invariant start < end <= frames.size
     invariant range == Range { ..single, step, last: frames[end - 1].number }
     invariant frames[end - 1].shot == first.shot
-    invariant range.last == first.number + (end - 1 - start) * step
     invariant every frame: Frame { range.has(frame) == frames[start..end].has(frame) }
 
     range.last += step

@@ -217,7 +217,6 @@ pub fn appearances(clip: Clip) -> List<Ticks> {
   claim every ticks: Ticks { result.has(ticks) == is_appearance(clip, ticks) }
 
   segments = segments_of(clip)
-  prove are_segments_of(segments, clip)
   var found = List<Ticks>(), start: Size = 0
   for index, segment in segments {
     spec done = if index == 0 { 0 } else { segments[index - 1].ticks.end }

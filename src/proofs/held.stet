@@ -57,7 +57,6 @@ proof fn moved_back_and_on(instant: Instant, length: Ratio, at: Int, extra: Int)
 
   back = later.shifted(Ratio.whole(at))
   prove are_alike(back, instant)
-  fraction.equals_compare_alike(back.time, instant.time, Ratio.whole(at))
 }
 
 proof fn opening_then_pause(

@@ -40,14 +40,4 @@ proof fn needed_is_near(final_cut: [Clip], spare: Size, frame: Frame) {
   claim any seen: Frame {
     is_on_screen(final_cut, seen) and is_near(frame, seen, spare)
   }
-
-  prove every clip in final_cut {
-    every ticks: Ticks {
-      every seen: Frame {
-        if mapping.is_appearance(clip, ticks) and shows_during(clip, ticks, seen) {
-          samples(clip, seen)
-        }
-      }
-    }
-  }
 }
