@@ -191,3 +191,23 @@ test "each command prints what the models say, for a generated text" (
     }
   })
 }
+
+test "a clip with colons is refused on a shot that starts at a semicolon" with scenarios {
+  command = each("list cut --spare 0", "compare cut --spare 0", "frames cut")
+  with_cut_list(
+    ["rate 29.97", "shot a 1-200 at 01:00:00;00", "final", "clip a 01:00:00:00 01:00:01:00"],
+    () => {
+      stderr = "retime: line 4: 01:00:00:00 is non-drop, but has to be drop-frame like 01:00:00;00 on line 2\n"
+      expect run_command(command) == CommandResult { exit_code: 2, stderr }
+    },
+  )
+}
+
+test "the same clip with semicolons lists the shot's first second" with scenarios {
+  with_cut_list(
+    ["rate 29.97", "shot a 1-200 at 01:00:00;00", "final", "clip a 01:00:00;00 01:00:01;00"],
+    () => {
+      expect run_command("list cut --spare 0") == CommandResult { stdout: "a 1-30\n" }
+    },
+  )
+}
