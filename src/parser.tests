@@ -1,6 +1,6 @@
 import ./mapping
 import ./model { Plan }
-import ./writer { Rate, Start, Style }
+import ./writer { Rate, Start, Style, Written }
 
 const example = """
   rate 29.97  # Drop-frame skips the labels 00 and 01 at this minute.
@@ -177,5 +177,56 @@ test "a list with one character changed is mapped or refused, with no panic" (dr
   for at in 0..example.size {
     clips = parse("{example[..at]}{drawn}{example[at + 1..]}").final_clips() catch _ { continue }
     expect clips.all(clip => not mapping.frames(clip).is_empty())
+  }
+}
+
+// The mistake for the first timecode that's unlike the first of its shot or sequence.
+fn first_mix(timecodes: [Written]) -> Mistake? {
+  for timecode in timecodes.filter(timecode => timecode.owner != "hold") {
+    first = timecodes.first_where(other => other.owner == timecode.owner) else panic("it's there")
+    kinds = match (timecode.word[8], first.word[8]) {
+      (':', ';') => "non-drop, but has to be drop-frame"
+      (';', ':') => "drop-frame, but has to be non-drop"
+      else => continue
+    }
+
+    return Mistake {
+      line: timecode.line,
+      message: "{timecode.word} is {kinds} like {first.word} on line {first.line}",
+    }
+  }
+
+  none
+}
+
+const owners: List<Text> = ["wide", "close", "pan", "reel0", "reel1", "hold"]
+
+test "an edit with both kinds of timecode reads back the same, unless a source mixes them" (
+  plan: Plan,
+  drawn: Style,
+  are_drop_frame: [Bool; 6],
+  drawn_slips: [u8; 4],
+) {
+  cuts = plan.cut_list()
+  style = Style { ..drawn, rate: each(Rate.ntsc_drop, Rate.double_drop) }
+  count = style.write_mixed(cuts, (_, _) => false).1.size
+
+  // Each source has its own kind. No timecode slips to the other, then each does, then several do.
+  var trials: List<List<Int>> = [[]]
+  for position in 0..count { trials.push([position]) }
+  trials.push(drawn_slips.map(slip => Int(slip) % (count + 1)))
+
+  for slips in trials {
+    (text, timecodes) = style.write_mixed(cuts, (owner, position) => {
+      are_drop_frame[owners.find(owner) else panic("a new name")] != slips.has(position)
+    })
+
+    parsed = parse(text) catch mistake {
+      expect first_mix(timecodes) == mistake
+      continue
+    }
+
+    expect parsed == cuts
+    expect first_mix(timecodes) is none
   }
 }

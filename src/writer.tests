@@ -107,3 +107,37 @@ pub fn Style.write(self, cuts: CutList) -> Text {
 
   lines.join("\n")
 }
+
+// A timecode in a cut list's text. `owner` is the name of its shot or sequence, or "hold".
+pub data Written { owner: Text, line: Int, word: Text }
+
+// Writes an edit with both kinds of timecode, and lists them in order. `is_drop_frame` chooses the
+// kind of each, by its owner and its position in that list. The style's rate has to be drop-frame.
+pub fn Style.write_mixed(
+  self,
+  cuts: CutList,
+  is_drop_frame: fn(Str, Int) -> Bool,
+) -> (Text, List<Written>) {
+  rate = Rate.all.first_where(rate => rate.written == @rate.written and rate.dropped == 0)
+    else panic("each rate has a non-drop form")
+  (drop_frame, non_drop) = (@write(cuts), Style { ..self, rate }.write(cuts))
+
+  var text = "", timecodes = List<Written>()
+  for index, line in non_drop.lines() {
+    (words, others) = (line.words().list(), drop_frame.lines()[index].words().list())
+    for position in 0..words.size {
+      var word = words[position]
+      if word.contains(":") {
+        owner = if words[position - 1] == "hold" { "hold" } else { words[1] }
+        if is_drop_frame(owner, timecodes.size) { word = others[position] }
+        timecodes.push(Written { owner, line: index + 1, word })
+      }
+
+      text.add("{word} ")
+    }
+
+    text.add("\n")
+  }
+
+  (text, timecodes)
+}
