@@ -1,11 +1,11 @@
 // Reads the text of a cut list, whose format README.md describes. Python reads the timecodes.
 import ./cut_list { CutList, Event, HoldLength, Mistake, Retime, Source, Speed, Trim }
 import ./fraction { Fraction }
-import ./shot { FrameCount, FrameNumber, Shot, max_frames }
-import ./timecode { Timecodes }
+import ./shot { FrameNumber, Shot, max_frames }
+import ./timecode { Timecode, Timecodes }
 
-// A shot or a sequence, with the timecode of its first frame.
-data Named { source: Source, starts_at: FrameCount }
+// A shot or a sequence, with the timecode of its first frame if `at` gives one.
+data Named { source: Source, starts_at: Timecode? = none }
 
 // The clip lines after `sequence NAME`, or after `final`, which has no name.
 data Block { name: Text?, line: Int, events: List<Event> = [] }
@@ -31,9 +31,9 @@ fn Parser.read_rate(edit self, words: [Str]) {
   }
 }
 
-fn Parser.timecode(self, word: Str) -> FrameCount {
+fn Parser.timecode(self, word: Str) -> Timecode {
   rate = @rate else fail @mistake("a rate line has to come before any timecode")
-  Timecodes.frames(word, rate) catch e { fail @mistake("{word} isn't a timecode: {e.reason}") }
+  Timecode.read(word, rate, @line) catch e { fail @mistake("{word} isn't a timecode: {e.reason}") }
 }
 
 fn Parser.check_is_new(self, name: Str) {
@@ -51,8 +51,8 @@ fn parse_shot(id: Size, frames: Str) -> Shot? {
 }
 
 fn Parser.read_shot(edit self, words: [Str]) {
-  starts_at = match words {
-    [_, _] => 0
+  starts_at: Timecode? = match words {
+    [_, _] => none
     [_, _, "at", start] => @timecode(start)
     else => fail @mistake("expected shot NAME FIRST-LAST [at TIMECODE]")
   }
@@ -67,9 +67,9 @@ fn Parser.read_shot(edit self, words: [Str]) {
   @cuts.shot_names.push(name)
 }
 
-fn Parser.trim(self, in_point: Str, out_point: Str, starts_at: FrameCount) -> Trim {
-  start = @timecode(in_point) - starts_at
-  end = @timecode(out_point) - starts_at
+fn Parser.trim(self, in_point: Timecode, out_point: Timecode, starts_at: Timecode?) -> Trim {
+  start = in_point.frames_after(starts_at)
+  end = start + out_point.frames_after(in_point)
   if start < 0 { fail @mistake("the in point is before the shot starts") }
   if end <= start { fail @mistake("the out point has to be after the in point") }
   Trim { start, end }
@@ -96,7 +96,7 @@ fn Parser.retimes(self, words: [Str]) -> List<Retime> {
       ["hold", at, "for", word, ..] => {
         extra = parse_hold_length(word)
           else fail @mistake("a hold lasts 1 to {max_frames.with_commas()} frames")
-        retimes.push(:hold(@timecode(at), extra))
+        retimes.push(:hold(@timecode(at).frames_after(none), extra))
         rest = rest[4..]
       }
       else =>
@@ -112,7 +112,7 @@ fn Parser.event(self, words: [Str]) -> Event {
   var rest = words[1..], trim: Trim? = none
   if rest is [in_point, ..] and in_point[0].is_digit() {
     out_point = rest.get(1) else fail @mistake("an in point needs an out point")
-    trim = @trim(in_point, out_point, named.starts_at)
+    trim = @trim(@timecode(in_point), @timecode(out_point), named.starts_at)
     rest = rest[2..]
   }
 
@@ -145,7 +145,7 @@ fn Parser.end_block(edit self) {
   }
 
   if block.name is some(name) {
-    @names[name] = Named { source: :sequence(@cuts.sequences.size), starts_at: 0 }
+    @names[name] = Named { source: :sequence(@cuts.sequences.size) }
     @cuts.sequences.push(block.events)
   } else {
     @cuts.final_cut = block.events

@@ -1,4 +1,4 @@
-// The old Python module's timecode reader, which timecode.py calls.
+// Timecodes, and the old Python module's reader for them, which timecode.py calls.
 import ./shot { FrameCount }
 
 pub data InvalidTimecode { reason: Text }
@@ -9,4 +9,30 @@ pub port Timecodes {
 
   // Returns how many frames after 00:00:00:00 a timecode is, at one of those rates.
   frames(timecode: Str, rate: Str) readonly -> FrameCount fails InvalidTimecode
+}
+
+pub table Kind | label: Str {
+  drop_frame   | "drop-frame"
+  non_drop     | "non-drop"
+}
+
+// `frames` is private, so that a timecode can only be measured by `frames_after`.
+pub type Timecode {
+  pub readonly word: Text,
+  pub readonly line: Int,
+  pub readonly kind: Kind,
+  frames: FrameCount,
+}
+
+pub fn Timecode.read(word: Str, rate: Str, line: Int) -> Timecode {
+  frames = Timecodes.frames(word, rate)
+  Timecode { word, line, kind: if word.has(';') { :drop_frame } else { :non_drop }, frames }
+}
+
+// With no `start`, this counts from 00:00:00:00, which is the same frame in both kinds.
+pub fn Timecode.frames_after(self, start: Timecode?) -> Int {
+  // The two kinds drift apart by 108 frames an hour at 29.97.
+  proved require if start is some(other) { other.kind == @kind }
+
+  @frames - (start?.frames else 0)
 }
