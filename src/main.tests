@@ -211,3 +211,64 @@ test "the same clip with semicolons lists the shot's first second" with scenario
     },
   )
 }
+
+test "an out point of the other kind is refused as a mix, though it's also past the shot's end"
+    with scenarios {
+  with_cut_list(
+    [
+      "rate 29.97",
+      "shot a 1-{each(200, 30)} at 01:00:00;00",
+      "final",
+      "clip a 01:00:00;00 01:00:01:00",
+    ],
+    () => {
+      stderr = "retime: line 4: 01:00:01:00 is non-drop, but has to be drop-frame like 01:00:00;00 on line 2\n"
+      expect run_command("compare cut --spare 0") == CommandResult { exit_code: 2, stderr }
+    },
+  )
+}
+
+test "a clip with semicolons is refused on a shot that starts at a colon" with scenarios {
+  with_cut_list(
+    ["rate 59.94", "shot a 1001-1600 at 01:00:00:00", "final", "clip a 01:00:00;00 01:00:01;00"],
+    () => {
+      stderr = "retime: line 4: 01:00:00;00 is drop-frame, but has to be non-drop like 01:00:00:00 on line 2\n"
+      expect run_command("frames cut") == CommandResult { exit_code: 2, stderr }
+    },
+  )
+}
+
+test "two clips of one sequence can't differ in kind" with scenarios {
+  lines = [
+    "rate 29.97",
+    "shot a 1-4000",
+    "sequence s",
+    "clip a",
+    "final",
+    "clip s 00:01:00;02 00:01:00;05",
+    "clip s 00:02:00:00 00:02:00:03",
+  ]
+  with_cut_list(lines, () => {
+    stderr = "retime: line 7: 00:02:00:00 is non-drop, but has to be drop-frame like 00:01:00;02 on line 6\n"
+    expect run_command("list cut --spare 0") == CommandResult { exit_code: 2, stderr }
+  })
+}
+
+test "shots, sequences and holds may differ in kind from each other" with scenarios {
+  lines = [
+    "rate 29.97",
+    "shot a 1001-1100 at 00:00:59;28",
+    "shot b 1-100 at 00:00:59:28",
+    "shot c 1-4000",
+    "sequence s",
+    "clip c 00:00:00:10 00:02:00:00",
+    "final",
+    "clip a 00:01:00;02 00:01:00;04 hold 00:00:00:01 for 1",
+    "clip b 00:01:00:02 00:01:00:04",
+    "clip s 00:01:00;02 00:01:00;04",
+  ]
+  with_cut_list(lines, () => {
+    stdout = "0 a 1003\n1 a 1004\n2 a 1004\n3 b 5\n4 b 6\n5 c 1811\n6 c 1812\n"
+    expect run_command("frames cut") == CommandResult { stdout }
+  })
+}

@@ -5,7 +5,7 @@ import ./shot { FrameNumber, Shot, max_frames }
 import ./timecode { Timecode, Timecodes }
 
 // A shot or a sequence, with the timecode of its first frame if `at` gives one.
-data Named { source: Source, starts_at: Timecode? = none }
+data Named { source: Source, starts_at: Timecode? = none, first_in_point: Timecode? = none }
 
 // The clip lines after `sequence NAME`, or after `final`, which has no name.
 data Block { name: Text?, line: Int, events: List<Event> = [] }
@@ -67,8 +67,20 @@ fn Parser.read_shot(edit self, words: [Str]) {
   @cuts.shot_names.push(name)
 }
 
-fn Parser.trim(self, in_point: Timecode, out_point: Timecode, starts_at: Timecode?) -> Trim {
-  start = in_point.frames_after(starts_at)
+fn Parser.check_same_kind(self, point: Timecode, first: Timecode) {
+  if point.kind != first.kind {
+    wanted = "{first.kind.label} like {first.word} on line {first.line}"
+    fail @mistake("{point.word} is {point.kind.label}, but has to be {wanted}")
+  }
+}
+
+fn Parser.trim(self, in_point: Timecode, out_point: Timecode, named: Named) -> Trim {
+  // A mix of kinds is reported first, since it can make good points look out of place.
+  first = named.starts_at else named.first_in_point else in_point
+  @check_same_kind(in_point, first)
+  @check_same_kind(out_point, first)
+
+  start = in_point.frames_after(named.starts_at)
   end = start + out_point.frames_after(in_point)
   if start < 0 { fail @mistake("the in point is before the shot starts") }
   if end <= start { fail @mistake("the out point has to be after the in point") }
@@ -105,14 +117,16 @@ fn Parser.retimes(self, words: [Str]) -> List<Retime> {
   }
 }
 
-fn Parser.event(self, words: [Str]) -> Event {
+fn Parser.event(edit self, words: [Str]) -> Event {
   [name, ..] = words else fail @mistake("expected clip NAME [IN OUT] [RETIME]...")
   named = @names.get(name) else fail @mistake("no earlier shot or sequence is named {name}")
 
   var rest = words[1..], trim: Trim? = none
-  if rest is [in_point, ..] and in_point[0].is_digit() {
-    out_point = rest.get(1) else fail @mistake("an in point needs an out point")
-    trim = @trim(@timecode(in_point), @timecode(out_point), named.starts_at)
+  if rest is [in_word, ..] and in_word[0].is_digit() {
+    out_word = rest.get(1) else fail @mistake("an in point needs an out point")
+    in_point = @timecode(in_word)
+    trim = @trim(in_point, @timecode(out_word), named)
+    if named.first_in_point is none { @names[name].first_in_point = in_point }
     rest = rest[2..]
   }
 

@@ -50,8 +50,8 @@ test "a drop-frame clip can cross any minute of the day" {
 }
 
 // `lines` start at line 3, and | separates them.
-fn complaint(lines: Str) -> Text {
-  _ = parse("rate 24\nshot a 1-99 at 00:00:01:00\n" + lines.replace("|", "\n")) catch e {
+fn complaint(lines: Str, rate: Str = "24") -> Text {
+  _ = parse("rate {rate}\nshot a 1-99 at 00:00:01:00\n" + lines.replace("|", "\n")) catch e {
     return "{e.line}: {e.message}"
   }
 
@@ -178,6 +178,39 @@ test "a list with one character changed is mapped or refused, with no panic" (dr
     clips = parse("{example[..at]}{drawn}{example[at + 1..]}").final_clips() catch _ { continue }
     expect clips.all(clip => not mapping.frames(clip).is_empty())
   }
+}
+
+test "a shot's at sets its kind, even where both kinds count the same frame" {
+  expect complaint("final|clip a 00:00:01;00 00:00:02;00", each("29.97", "59.94"))
+    == "4: 00:00:01;00 is drop-frame, but has to be non-drop like 00:00:01:00 on line 2"
+}
+
+test "without an at, the first in point sets the kind, even in a sequence that's never used" {
+  source = each("shot b 1-200|", "sequence b|clip a")
+  lines =
+    "{source}|sequence unused|clip b|clip b 00:00:01:00 00:00:02:00|clip b 00:00:00:00 00:00:00:01"
+  expect complaint("{lines}|final|clip b 00:00:01;00 00:00:02;00", "29.97")
+    == "10: 00:00:01;00 is drop-frame, but has to be non-drop like 00:00:01:00 on line 7"
+}
+
+test "a mix is reported rather than points that are out of order or before the shot" {
+  expect complaint("final|clip a 00:00:02:00 00:00:01;00", "29.97")
+    == "4: 00:00:01;00 is drop-frame, but has to be non-drop like 00:00:01:00 on line 2"
+  expect complaint("final|clip a 00:00:00:00 00:00:02;00", "29.97")
+    == "4: 00:00:02;00 is drop-frame, but has to be non-drop like 00:00:01:00 on line 2"
+}
+
+test "a word that isn't a timecode is reported rather than a mix" {
+  expect complaint("final|clip a 00:00:01;00 00:00:02;00")
+    == "4: 00:00:01;00 isn't a timecode: rate 24 has no drop-frame timecodes"
+  expect complaint("final|clip a 00:00:01;00 00:01:00;00", "29.97")
+    == "4: 00:01:00;00 isn't a timecode: drop-frame counting skips it"
+}
+
+test "a hold is counted as it's written, whatever its shot's kind" {
+  clip = "clip a 00:00:00;00 00:02:00;02 hold 00:01:00:02 for 1 hold 00:01:00;02 for 1"
+  expect parse("rate 29.97\nshot a 1-4000\nfinal\n{clip}").final_cut[0].retimes
+    == [:hold(1802, 1), :hold(1800, 1)]
 }
 
 // The mistake for the first timecode that's unlike the first of its shot or sequence.
