@@ -72,9 +72,21 @@ Retimes apply from left to right. `#` starts a comment. It's refused in a name, 
 | `reverse` | Plays backward. |
 | `hold TIMECODE for FRAMES` | Freezes the picture for that many extra frames. The timecode counts from the start of the clip, as retimed so far. |
 
+### Drop-frame and non-drop
+
+Each shot and each sequence has one kind of timecode. A shot's `at` sets it. For a shot with no `at`, and for a sequence, the first in point that's written for it sets it. Every in point and out point on that shot or sequence has to be of that kind, even in a clip that the final cut never uses, and even where both kinds would count the same frame. Otherwise the cut list is refused at the first timecode that disagrees:
+
+    retime: line 4: 01:00:00:00 is non-drop, but has to be drop-frame like 01:00:00;00 on line 2
+
+Different shots and sequences may differ in kind, and a sequence needn't match the shots in it. A hold's timecode may be of either kind, and is counted as it's written.
+
+So a slip between `:` and `;` can't be noticed in a hold, or where all of a shot's or a sequence's timecodes have it.
+
 ## What's proved
 
-The proofs start from the edit that the parser returns, and end at the text that's printed. They hold for any nesting of trims, speeds, reverses, holds and sequences.
+Wherever the parser measures from one timecode to another, as from a shot's `at` to an in point or from an in point to its out point, the two are of the same kind. Telling a timecode's kind from its text is only tested.
+
+The other proofs start from the edit that the parser returns, and end at the text that's printed. They hold for any nesting of trims, speeds, reverses, holds and sequences.
 
 - **Every frame that the final cut samples is in the render list.**
 - **Rounding happens once.** Each frame on screen is the one that holds the exact position, after every retime.
@@ -92,6 +104,7 @@ The proofs about frames cover runs that finish without an error. They don't rule
 ## What's only tested
 
 - Reading the command line and the cut list, including timecodes, speeds and which name goes with which shot. Generated edits are written out at every rate, with `at` and drop-frame, and have to read back the same.
+- That all the clips of a shot or a sequence keep to one kind of timecode. Generated edits are written with a kind for each, and have to read back the same. Then one timecode or several slip to the other kind, and any mix has to be refused at the first that disagrees.
 - That a valid cut list is accepted, that one that's too long is refused, the messages for errors, and the exit codes for a bad command line or a closed pipe.
 - That nesting has no limit. Each kind is run 300,000 deep.
 - That a shot has one line, and that each range is printed once, in the order it was found. It's proved that they're found in order, with no overlap.
