@@ -84,7 +84,7 @@ So a slip between `:` and `;` can't be noticed in a hold, or where all of a shot
 
 ## What's proved
 
-Wherever the parser measures from one timecode to another, as from a shot's `at` to an in point or from an in point to its out point, the two are of the same kind. Telling a timecode's kind from its text is only tested.
+`Timecode.frames_after`, which measures from a shot's `at` to an in point and from there to the out point, is never given timecodes of two kinds. That the parser gives it the right timecodes, and tells their kinds from the text, is only tested.
 
 The other proofs start from the edit that the parser returns, and end at the text that's printed. They hold for any nesting of trims, speeds, reverses, holds and sequences.
 
