@@ -1,7 +1,7 @@
 # Notes
 
 ## Open questions about the spec
-None.
+- Can the name in a path have a space, as in `out/chase copy.1025.exr`? A name is one word everywhere else, so for now that line is refused, and isn't a stray. Folders may have spaces.
 
 ## Rules that must always hold
 1. Every frame that the final cut samples is in the render list.
@@ -12,6 +12,10 @@ None.
 6. The comparison names every frame that's in only one of the two lists, and no other.
 7. No in point or out point is ever measured against a timecode of the other kind, drop-frame or non-drop.
 8. A cut list in which each shot and sequence keeps to one kind is never refused as a mix, and each of its timecodes is counted as it's written.
+9. Each frame of the render list is either in the rendered list or printed by `list --rendered`, never both. Add that output to the rendered list, and nothing is left to render, and there are no holes.
+10. A frame of the final cut is in a hole exactly when the frame that it shows isn't rendered.
+11. A stray is never called needless.
+12. `final at` only changes how holes' timecodes are written.
 
 ## Other rules
 - A frame of the final cut samples the instant at its start. So a clip opens on its in point, and ten frames at 200% show 0, 2, 4, 6 and 8. Reversed, they show 9, 7, 5, 3 and 1.
@@ -28,5 +32,12 @@ None.
 - A speed is above 0, and is taken as written, so 33.33% isn't 1/3. Each number in it has at most 5,000 digits.
 - Frame numbers run from 0 to 999,999,999. The final cut, a hold and `--spare` are each at most 5,184,000 frames, which is the day that timecodes can count at 60 a second.
 - No cut list is refused just for being slow. Nothing limits its nesting, its speeds or its spare frames in total, so an extreme one can be slow or run out of memory. README.md has figures.
-- The old render lists are worked out from the same cut list, by the old Python module.
+- Without `--rendered`, the old render lists are worked out from the same cut list, by the old Python module.
 - The old mapping samples the same instant and adds spare frames by the same rule, so each difference comes from its rounding or its floating point. If it fails, `compare` exits with 2.
+- `final at` is read like any other timecode, so it needs a rate line before it, and its hours stop at 23. Its kind needn't match any shot's or sequence's.
+- Of several errors, a mistake in the cut list is reported first, then the lack of a rate for `holes`, then a rendered list that can't be read or isn't UTF-8, and then its first bad line.
+- In a rendered list, a step needs a range, so `5x2` is refused, but it may be of any size. An extension's letters and digits are ASCII.
+- A name in a rendered list can't have a control character, even a stray's. A path can't have a line break, and a `#` in it starts a comment.
+- A byte order mark at the start of a rendered list is dropped, unless it begins a shot's name there, as `list` would print it.
+- A sequence's name is no shot's, so its frames are strays. The limit on strays counts repeats, but `compare` counts each frame once.
+- Nothing limits the rendered frames that are inside their shots. `compare` holds each in memory, so it can run out on an extreme list. README.md has figures.
