@@ -1,0 +1,115 @@
+// The frames that have really been rendered.
+import ./shot { Frame, Shot }
+import ./span { Span }
+
+pub const max_strays = 5_184_000
+
+pub data TooManyStrays {}
+
+data Run { shot: Shot, span: Span }
+
+fn Run.has(self, frame: Frame) -> Bool { frame.shot == @shot and @span.has(frame.number) }
+
+// A *stray* is a frame whose name is no shot's, or that's outside its shot.
+data StrayRun { name: Text, span: Span }
+
+// `stray_count` counts repeats.
+pub type RenderedList { runs: List<Run>, stray_runs: List<StrayRun>, stray_count: Size }
+
+pub fn RenderedList.new() -> RenderedList {
+  claim every frame: Frame { not result.has(frame) }
+  claim every name: Text, number: Int { not result.has_stray(name, number) }
+
+  RenderedList { runs: [], stray_runs: [], stray_count: 0 }
+}
+
+pub spec fn RenderedList.has(self, frame: Frame) -> Bool {
+  any run in @runs { run.has(frame) }
+}
+
+pub spec fn RenderedList.has_stray(self, name: Text, number: Int) -> Bool {
+  any run in @stray_runs { run.name == name and run.span.has(number) }
+}
+
+fn RenderedList.add_strays(edit self, name: Str, part: Span?) {
+  span = part else return
+  if span.size() > max_strays - @stray_count { fail TooManyStrays {} }
+  @stray_count += span.size()
+  @stray_runs.push(StrayRun { name, span })
+}
+
+// `named` is the shot that has this name, if there is one.
+pub fn RenderedList.add(edit self, name: Str, named: Shot?, span: Span) {
+  // Each number becomes a frame of its shot, or else a stray, and nothing else changes.
+  claim if succeeds {
+    every frame: Frame {
+      @has(frame)
+        == ((old self).has(frame)
+          or (named == frame.shot and frame.exists() and span.has(frame.number)))
+    }
+  }
+
+  claim if succeeds {
+    every other: Text, number: Int {
+      is_inside = named is some(shot) and shot.first <= number <= shot.last
+      @has_stray(other, number)
+        == ((old self).has_stray(other, number)
+          or (other == name and span.has(number) and not is_inside))
+    }
+  }
+
+  shot = named else return @add_strays(name, span)
+  @add_strays(name, span.between(span.first, shot.first - 1))
+  @add_strays(name, span.between(shot.last + 1, span.last))
+  if span.between(shot.first, shot.last) is some(inside) { @runs.push(Run { shot, span: inside }) }
+}
+
+// Joins the runs that overlap in step, so that a line costs nothing more for being repeated.
+fn RenderedList.joined_runs(self) -> List<Run> {
+  claim every frame: Frame { result.any(run => run.has(frame)) == @has(frame) }
+
+  sorted = @runs.sorted_by(
+    run => (run.shot.id, run.span.step, run.span.first % run.span.step, run.span.first)
+  )
+
+  var runs = List<Run>()
+  for index, run in sorted {
+    invariant every frame: Frame {
+      runs.any(done => done.has(frame)) == sorted[..index].any(done => done.has(frame))
+    }
+
+    if runs.last() is some(last)
+        and last.shot == run.shot
+        and last.span.joined(run.span) is some(span) {
+      runs[runs.size - 1].span = span
+    } else {
+      runs.push(run)
+    }
+  }
+
+  runs
+}
+
+// Returns those of `wanted` that aren't rendered.
+pub fn RenderedList.lacking(self, take wanted: Set<Frame>) -> Set<Frame> {
+  claim every frame: Frame {
+    result.has(frame) == ((old wanted).has(frame) and not @has(frame))
+  }
+
+  runs = @joined_runs()
+  for index, run in runs {
+    invariant every frame: Frame {
+      wanted.has(frame)
+        == ((old wanted).has(frame) and not runs[..index].any(done => done.has(frame)))
+    }
+
+    // A run may be far longer than any cut, so go through whichever is smaller.
+    if run.span.size() > wanted.size {
+      wanted.retain(frame => not run.has(frame))
+    } else {
+      for number in run.span.numbers() { wanted.swap_remove(Frame { shot: run.shot, number }) }
+    }
+  }
+
+  wanted
+}

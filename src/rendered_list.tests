@@ -1,0 +1,46 @@
+const chase = Shot { id: 0, first: 10, last: 29 }
+const fall = Shot { id: 1, first: 10, last: 29 }
+
+type Number = Int where 0 <= it < 40
+type Gap = Int where 1 <= it <= 4
+data Drawn { is_chase: Bool, one_end: Number, other_end: Number, step: Gap }
+
+test "the frames that are lacking are those that no span counts out" (
+  lines: List<Drawn>,
+  asked: List<(Bool, Number)>,
+) {
+  var rendered = RenderedList(), counted = Set<Frame>()
+  for line in lines {
+    shot = if line.is_chase { chase } else { fall }
+    (first, last) = (min(line.one_end, line.other_end), max(line.one_end, line.other_end))
+    rendered.add("name", shot, Span { first, last, step: line.step })
+    for number in first..=last by line.step {
+      if 10 <= number <= 29 { counted.add(Frame { shot, number }) }
+    }
+  }
+
+  wanted = Set.of(asked.map(((is_chase, number)) => Frame {
+    shot: if is_chase { chase } else { fall },
+    number,
+  }))
+
+  expect rendered.lacking(wanted) == wanted.difference(counted)
+}
+
+test "a billion frames aren't counted out" {
+  shot = Shot { id: 0, first: 0, last: 999_999_999 }
+  var rendered = RenderedList()
+  rendered.add("long", shot, Span { first: 0, last: 999_999_999, step: 2 })
+  expect rendered.lacking(Set.of(shot.frames_between(6, 9))).map(frame => frame.number) == [7, 9]
+}
+
+test "the limit on strays counts repeats, and both sides of a shot, but not its own frames" {
+  var rendered = RenderedList()
+  rendered.add("chase", chase, Span { first: 0, last: 5_184_009 })
+  for _ in 0..2 {
+    rendered.add("other", none, Span { first: 1, last: 10, step: 2 })
+  }
+
+  rendered.add("chase", chase, Span { first: 10, last: 30, step: 3 })
+  expect rendered.add("chase", chase, Span { first: 9, last: 9 }) fails TooManyStrays {}
+}
