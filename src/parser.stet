@@ -1,6 +1,7 @@
 // Reads the text of a cut list, whose format README.md describes. Python reads the timecodes.
 import ./cut_list { CutList, Event, HoldLength, Mistake, Retime, Source, Speed, Trim }
 import ./fraction { Fraction }
+import ./line_format
 import ./shot { FrameNumber, Shot, max_frames }
 import ./timecode { Timecode, Timecodes }
 
@@ -38,9 +39,7 @@ fn Parser.timecode(self, word: Str) -> Timecode {
 
 fn Parser.check_is_new(self, name: Str) {
   if @names.has(name) { fail @mistake("the name {name} is already used") }
-  if name.chars.any(char => char.is_unsafe_to_print()) {
-    fail @mistake("a name can't have a control character")
-  }
+  line_format.check_name(name, @line)
 }
 
 fn parse_shot(id: Size, frames: Str) -> Shot? {
@@ -166,20 +165,13 @@ fn Parser.end_block(edit self) {
   }
 }
 
-fn is_line_break(char: Char) -> Bool { char is '\n'..='\r' | '\u{85}' | '\u{2028}' | '\u{2029}' }
-
 // Returns the words before any comment.
 fn Parser.words_of(self, line: Str) -> List<Str> {
   from line
 
-  (before, after) = line.cut('#')
+  before = line_format.without_comment(line, @line)
   words = before.words().list()
-  comment = after else return words
-
-  // A text editor may show what follows such a break as a line of its own.
-  if comment.trim_end().chars.any(is_line_break) {
-    fail @mistake("a line has to end with LF or CR LF")
-  }
+  if before.size == line.size { return words }
 
   // In `clip take#2 speed 2`, the editor didn't mean to comment out the speed.
   if words is ["shot" | "sequence" | "clip", name] and before.ends_with(name) {
