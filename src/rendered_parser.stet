@@ -1,0 +1,97 @@
+// Reads the text of a rendered list, whose format README.md describes.
+import ./cut_list { CutList, Mistake }
+import ./line_format
+import ./rendered_list { RenderedList, TooManyStrays, max_strays }
+import ./shot { FrameNumber }
+import ./span { Span, Step }
+
+// What one line names.
+data Entry { name: Str, spans: List<Span> }
+
+fn parse_number(digits: Str, line: Int) -> FrameNumber {
+  if digits.parse_digits(10) is some(number) and FrameNumber.of(number) is some(frame) {
+    return frame
+  }
+
+  fail Mistake { line, message: "expected a frame number from 0 to 999,999,999 at \"{digits}\"" }
+}
+
+// Any step that's too large for a Size is past the last frame too, so clamping it changes nothing.
+fn parse_step(digits: Str) -> Step? { Step.of(try digits.parse_size_clamped()) }
+
+fn parse_range(range: Str, line: Int) -> Span {
+  (first_digits, rest) = range.cut('-')
+  first = parse_number(first_digits, line)
+  (last_digits, step_digits) = (rest else first_digits).cut('x')
+  last = parse_number(last_digits, line)
+  if last < first {
+    fail Mistake { line, message: "the range {range} runs downward" }
+  }
+
+  step = parse_step(step_digits else "1")
+    else fail Mistake { line, message: "expected a step of 1 or more in {range}" }
+  Span { first, last, step }
+}
+
+// Returns the name and the number's digits.
+fn split_path(path: Str) -> (Str, Str)? {
+  (before, after) = path.cut_last('/')
+  (stem, some(extension)) = (after else before).cut_last('.') else return none
+  (name, some(digits)) = stem.cut_last('.') else return none
+  is_one_word = name.words().first() == name
+  is_extension =
+    not extension.is_empty() and extension.bytes.all(c => c.is_letter() or c.is_digit())
+  if is_one_word and is_extension { (name, digits) } else { none }
+}
+
+fn parse_entry(text: Str, line: Int) -> Entry {
+  // A path can be two words as well, but it always has a dot in its last.
+  if text.words().list() is [name, ranges] and not ranges.has('.') {
+    return Entry { name, spans: ranges.split(',').map(range => parse_range(range, line)) }
+  }
+
+  line_format.check_has_no_break(text, line)
+  (name, digits) = split_path(text) else fail Mistake {
+    line,
+    message: "expected NAME RANGES, or a path that ends with NAME.NUMBER.EXTENSION",
+  }
+
+  number = parse_number(digits, line)
+  Entry { name, spans: [Span { first: number, last: number }] }
+}
+
+fn decode(contents: [u8]) -> Str {
+  contents.utf8() else {
+    before = contents.split('\n').list().find_where(line => line.utf8() is none)
+      else panic("no character has a line feed in it")
+    fail Mistake { line: before + 1, message: "it isn't UTF-8 text" }
+  }
+}
+
+pub fn parse(contents: [u8], cuts: CutList) -> RenderedList {
+  shots = Map.of(cuts.shots, shot => (cuts.shot_names[shot.id], shot))
+  text = decode(contents)
+
+  // `list` may print a name that starts with a byte order mark. An indent keeps that from being
+  // dropped, so that the name reads back.
+  starts_with_name = text.words().first() is some(word) and shots.has(word)
+  unmarked: Text = if starts_with_name { " {text}" } else { text.trim_prefix("\u{feff}") }
+
+  var rendered = RenderedList()
+  for index, whole in unmarked.lines() {
+    line = index + 1
+    written = line_format.without_comment(whole, line).trim()
+    if written.is_empty() { continue }
+
+    entry = parse_entry(written, line)
+    line_format.check_name(entry.name, line)
+    for span in entry.spans {
+      rendered.add(entry.name, shots.get(entry.name), span) catch TooManyStrays(_) {
+        limit = max_strays.with_commas()
+        fail Mistake { line, message: "there are more than {limit} frames that aren't in any shot" }
+      }
+    }
+  }
+
+  rendered
+}

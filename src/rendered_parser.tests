@@ -1,0 +1,101 @@
+import ./report
+import ./shot { Shot }
+
+const names: List<Text> = ["a", "b.v2", "x/y", "a.1.exr", "\u{feff}a"]
+
+// Returns what the text names, of shots that each have frames 0 to 20.
+fn named(text: [u8]) -> Text {
+  cuts = CutList {
+    shots: List.filled_by(names.size, id => Shot { id, first: 0, last: 20 }),
+    shot_names: names,
+  }
+
+  rendered = parse(text, cuts) catch e { return "{e.line}: {e.message}" }
+  all = Set.of(cuts.shots.flat_map(shot => shot.frames_between(0, 20)))
+  report.list(all.difference(rendered.lacking(all)), names)
+}
+
+test "ranges may end between steps, repeat, overlap and come in any order" {
+  expect named("a 1-10x4") == "a 1-9x4\n"
+  expect named("b.v2 7\na 4-6,1-2,5\na 5-8\nb.v2 7-7x3") == "a 1-2,4-8\nb.v2 7\n"
+  expect named("x/y 0\na.1.exr 20-999999999x999999999") == "x/y 0\na.1.exr 20\n"
+  expect named("a 0000000000000000000000003-05x02") == "a 3,5\n"
+  expect named("a 3-9x99999999999999999999999") == "a 3\n"
+}
+
+test "a path names one frame, whatever its folders are called" {
+  folder = each("", "/", "my show/v2/", "a 1-9/", "a.5.exr/", "my  long show.v2/")
+  expect named("{folder}b.v2.0011.{each("exr", "JP2", "7")}") == "b.v2 11\n"
+  expect named("x/y.3.exr\na.1.exr.4.exr") == "a.1.exr 4\n"
+}
+
+test "indents, blank lines, comments and line ends are as in a cut list" {
+  expect named(each("", "\n", "\u{feff}", " # nothing yet")) == ""
+  expect named("\u{feff}# done\r\n\r\n\t a \t1-2#two\r\n  out/a.3.exr  # one\r\n") == "a 1-3\n"
+  expect named("\u{feff}b.v2 1") == "b.v2 1\n"
+}
+
+test "a shot's name keeps its byte order mark, even at the start of the file" {
+  expect named("\u{feff}a 1-2\r\na 3") == "a 3\n\u{feff}a 1-2\n"
+}
+
+test "a line break can't hide a frame in a comment or in a folder's name" {
+  start = each("a 1 # one", "out/a.1.exr")
+  expect named("{start}{each("\r", "\x0c", "\u{2028}")}out/a.2.exr")
+    == "1: a line has to end with LF or CR LF"
+}
+
+test "a line of neither form is refused" {
+  line = each(
+    "a",
+    "a 1, 2",
+    "a 1 2",
+    "a#2 1-5",
+    "a.exr",
+    "a.1.",
+    ".1.exr",
+    "out/.1.exr",
+    "a.1.ex_r",
+    "a.1.éxr",
+    "a.1.exr/",
+    "out/a copy.1.exr",
+    "out/ a.1.exr",
+    "take#2/a.1.exr",
+    "a 1.5",
+  )
+  expect named("a 1\n\n{line}\na 9-6")
+    == "3: expected NAME RANGES, or a path that ends with NAME.NUMBER.EXTENSION"
+}
+
+test "mistakes in numbers, ranges and names" {
+  line = each(
+    "a 1000000000",
+    "a 1-1000000000",
+    "a -1",
+    "a +1",
+    "a 1-",
+    "a 1,",
+    "a 5x2",
+    "a 1-2-3",
+    "a.1000000000.exr",
+    "a.-1.exr",
+    "a..exr",
+    "a.1-5.exr",
+  )
+  expect named(line).starts_with("1: expected a frame number from 0 to 999,999,999 at ")
+  expect named("a 9-6") == "1: the range 9-6 runs downward"
+  expect named("a 1-{each("9x0", "1x0", "9x", "9x-1", "9x2x2")}").starts_with("1: expected a step")
+  expect named(each("b\x1b 1", "b\x1b.1.exr")) == "1: a name can't have a control character"
+  expect named(concat(["a 1\n# caf", [0xe9], "\na 2"])) == "2: it isn't UTF-8 text"
+}
+
+test "the line with one stray too many is refused" {
+  expect named("a 0-5184019\nb.1.exr") == "a 0-20\n"
+  expect named("a 0-5184019\nb.1.exr\nb.1.exr")
+    == "3: there are more than 5,184,000 frames that aren't in any shot"
+}
+
+test "a list with one character changed is read or refused, with no panic" (drawn: Char) {
+  example = "a 1-10x4,12-30 # note\nmy show/b.v2.0011.exr\n"
+  for at in 0..example.size { _ = named("{example[..at]}{drawn}{example[at + 1..]}") }
+}
