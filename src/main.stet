@@ -11,6 +11,8 @@ import ./cut_list { CutList, Mistake }
 import ./old_mapping { OldMapping }
 import ./parser
 import ./render_list { RenderList, is_needed, is_on_screen }
+import ./rendered_list { RenderedList }
+import ./rendered_parser
 import ./report
 import ./shot { Frame, FrameCount }
 
@@ -22,14 +24,32 @@ type Command =
 
 data Options {
   spare: FrameCount = 8,  // frames of the shot to add on each side of a cut
+  rendered: cli.File?,    // the ranges or paths of the frames that have been rendered
 }
 
 Command is cli.Cli
-Options is cli.Cli { spare as "--spare N" }
+Options is cli.Cli { spare as "--spare N", rendered as "--rendered FILE" }
 
 fn Command.file(self) -> cli.File {
   match self {
     :list(file, _) | :compare(file, _) | :frames(file) => file
+  }
+}
+
+data RenderedMistake { file: Text, mistake: Mistake }
+
+fn read_rendered(file: cli.File, cuts: CutList) -> RenderedList {
+  claim if succeeds {
+    any io.read(path, _) returned contents {
+      path == file.path() and any rendered_parser.parse(parsed, asked) returned rendered {
+        parsed == contents and asked == cuts and rendered == result
+      }
+    }
+  }
+
+  contents = io.read(file.path())
+  rendered_parser.parse(contents, cuts) catch mistake {
+    fail RenderedMistake { file: file.text(), mistake }
   }
 }
 
@@ -40,6 +60,20 @@ spec fn is_render_list(text: [u8], clips: [Clip], spare: Int, shot_names: [Text]
   any listed: Set<Frame> {
     report.is_list_of(text, listed, shot_names, "")
       and every frame: Frame { listed.has(frame) == is_needed(clips, spare, frame) }
+  }
+}
+
+spec fn is_left_to_render(
+  text: [u8],
+  clips: [Clip],
+  spare: Int,
+  rendered: RenderedList,
+  shot_names: [Text],
+) -> Bool {
+  any listed: Set<Frame> {
+    report.is_list_of(text, listed, shot_names, "") and every frame: Frame {
+      listed.has(frame) == (is_needed(clips, spare, frame) and not rendered.has(frame))
+    }
   }
 }
 
@@ -64,6 +98,14 @@ spec fn is_comparison(
 fn Command.answer(self, cuts: CutList) -> Answer {
   claim if succeeds {
     cuts.final_clips() returns clips and cuts.describes(clips) and match self {
+      :list(_, options) if options.rendered is some(file) => any read_rendered(
+        named, asked,
+      ) returned rendered {
+        named == file
+          and asked == cuts
+          and result.exit_code == 0
+          and is_left_to_render(result.text, clips, options.spare, rendered, cuts.shot_names)
+      }
       :list(_, options) =>
         result.exit_code == 0 and is_render_list(result.text, clips, options.spare, cuts.shot_names)
       :frames(_) =>
@@ -76,8 +118,14 @@ fn Command.answer(self, cuts: CutList) -> Answer {
     }
   }
 
+  // This finds the last of the cut list's mistakes, so it comes before any rendered list is read.
   final_cut = cuts.final_clips()
   match self {
+    :list(_, options) if options.rendered is some(file) => {
+      rendered = read_rendered(file, cuts)
+      left = rendered.lacking(RenderList(final_cut, options.spare).frames)
+      Answer { text: report.list(left, cuts.shot_names) }
+    }
     :list(_, options) => Answer {
       text: report.list(RenderList(final_cut, options.spare).frames, cuts.shot_names),
     }
@@ -140,6 +188,8 @@ fn main() -> u8 {
   run(command) catch e {
     match e {
       Mistake(mistake) => report_error("line {mistake.line}: {mistake.message}")
+      RenderedMistake(found) =>
+        report_error("\"{found.file}\": line {found.mistake.line}: {found.mistake.message}")
       glue.LibraryError(error) => report_error("the old mapping failed: {error.message}")
       io.Error(error) => report_error("{error}")
     }

@@ -1,6 +1,7 @@
 // These tests run the real main, and the real Python, on a simulated machine.
-import server/scenarios { CommandResult, run_command, start_command }
+import server/scenarios { CommandResult, run_command, start_command, write_file }
 import ./cut_list { CutList }
+import ./farm { Farm }
 import ./model { Plan }
 import ./old_model
 import ./shot { Frame }
@@ -270,5 +271,90 @@ test "shots, sequences and holds may differ in kind from each other" with scenar
   with_cut_list(lines, () => {
     stdout = "0 a 1003\n1 a 1004\n2 a 1004\n3 b 5\n4 b 6\n5 c 1811\n6 c 1812\n"
     expect run_command("frames cut") == CommandResult { stdout }
+  })
+}
+
+// As `with_cut_list`, with a rendered list in the file `done`.
+fn with_rendered(lines: [Str], rendered: Str, scene: fn()) {
+  text = lines.join("\n")
+  files = [("cut", text.bytes), ("done", rendered.bytes)]
+  scenarios.run(main, autostart: false, files: files, scene)
+}
+
+const trailer = """
+  rate 24
+  shot chase 1001-1120 at 01:00:00:00
+  shot fall 1001-1048
+  shot wave 1001-1024
+  sequence flashback
+    clip chase 01:00:01:00 01:00:03:00 speed 200%
+    clip fall reverse speed 4/3
+  final
+    clip wave hold 00:00:00:12 for 6
+    clip flashback speed 1.5
+  """
+
+const last_night = """
+  # last night
+  wave 1001-1024
+  chase 1023-1025,1028,1040-1068x3
+  my show/v2/chase.1070.exr
+
+    fall 1004-1048x2
+  fall.01001.exr
+  chase 1025
+
+  """
+
+test "list leaves out what's rendered, and still has the whole cut's spare frames" with scenarios {
+  with_rendered([trailer], last_night, () => {
+    expect run_command("list cut --rendered done --spare 2")
+      == CommandResult { stdout: "chase 1031-1037x3,1071-1072\nfall 1002\n" }
+    expect run_command("frames cut --rendered done")
+      == CommandResult { exit_code: 2, stderr: "retime: unknown option --rendered (see --help)\n" }
+  })
+}
+
+test "an error in the rendered list names the file, and the line if there is one" with scenarios {
+  command = "list"
+  with_rendered(["rate 24", "shot a 1-10", "final", "clip a"], "a 1-4\n\na 9-6\n", () => {
+    stderr = "retime: \"done\": line 3: the range 9-6 runs downward\n"
+    expect run_command("{command} cut --rendered done") == CommandResult { exit_code: 2, stderr }
+    expect run_command("{command} cut --rendered x")
+      == CommandResult { exit_code: 2, stderr: "retime: \"x\": no such file or folder\n" }
+  })
+}
+
+test "a mistake in the cut list comes first, even one that takes mapping to find" with scenarios {
+  command = "list"
+  with_rendered(
+    ["rate 24", "shot a 1-3", "final", "clip a 00:00:00:00 00:00:00:04"],
+    "a 9-6",
+    () => {
+      expect run_command("{command} cut --rendered {each("done", "x")}") == CommandResult {
+        exit_code: 2,
+        stderr: "retime: line 4: the out point is 4 frames in, but the source lasts 3\n",
+      }
+    },
+  )
+}
+
+test "with a generated rendered list, each command prints what the models say" (
+  plan: Plan,
+  style: Style,
+  drawn: u8,
+  farm: Farm,
+) with scenarios {
+  cuts = plan.cut_list()
+  spare = Int(drawn) % 10
+  watched = model.watch(cuts)
+  wanted = model.frames_to_render(watched, spare)
+  rendered = farm.frames(cuts)
+  with_rendered([style.write(cuts)], farm.write(), () => {
+    left = run_command("list cut --rendered done --spare {spare}")
+    expect expanded(left) == CommandResult { stdout: in_full(cuts, wanted.difference(rendered)) }
+
+    write_file("done", farm.write() + left.stdout)
+    expect run_command("list cut --rendered done --spare {spare}") == CommandResult {}
   })
 }
