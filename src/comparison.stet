@@ -1,4 +1,4 @@
-// How the old render lists differ from the exact one.
+// How the old render lists, or a rendered list, differ from the exact render list.
 import ./render_list { RenderList }
 import ./shot { Frame }
 

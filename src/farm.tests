@@ -66,3 +66,12 @@ pub fn Farm.frames(self, cuts: CutList) -> Set<Frame> {
 
   frames
 }
+
+// The other numbers, after each name that has any, in byte order.
+pub fn Farm.strays(self, cuts: CutList) -> List<(Text, List<Int>)> {
+  names: List<Text> = ["Zed.v2", "close", "pan", "reel0", "wide"]
+  inside = @frames(cuts).map(frame => (cuts.shot_names[frame.shot.id], frame.number))
+  names
+    .map(name => (name, @numbers(name).filter(number => not inside.has((name, number)))))
+    .filter(((_, numbers)) => not numbers.is_empty())
+}

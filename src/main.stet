@@ -11,16 +11,17 @@ import ./cut_list { CutList, Mistake }
 import ./old_mapping { OldMapping }
 import ./parser
 import ./render_list { RenderList, is_needed, is_on_screen }
-import ./rendered_list { RenderedList }
+import ./rendered_list { RenderedList, Strays }
 import ./rendered_parser
 import ./report
 import ./shot { Frame, FrameCount }
 
 // Works out which frames of each shot to render for a retimed edit.
 type Command =
-  | list(cut_list: cli.File, Options)     // print the ranges of frames to render
-  | compare(cut_list: cli.File, Options)  // print what the old render lists missed or wasted
-  | frames(cut_list: cli.File)            // print what each frame of the final cut shows
+  | list(cut_list: cli.File, Options)  // print the ranges of frames to render
+  // print what the old mapping or --rendered missed or wasted
+  | compare(cut_list: cli.File, Options)
+  | frames(cut_list: cli.File)  // print what each frame of the final cut shows
 
 data Options {
   spare: FrameCount = 8,  // frames of the shot to add on each side of a cut
@@ -95,6 +96,50 @@ spec fn is_comparison(
   }
 }
 
+fn compare(clips: [Clip], spare: FrameCount, rendered: Set<Frame>, shot_names: [Text]) -> Answer {
+  claim is_comparison(result, clips, spare, rendered, shot_names)
+
+  comparison = Comparison(RenderList(clips, spare), rendered)
+  Answer {
+    text: report.differences(comparison, shot_names),
+    exit_code: if comparison.is_match() { 0 } else { 1 },
+  }
+}
+
+// Whether the answer is the usual comparison, and then the strays.
+spec fn is_comparison_with_strays(
+  answer: Answer,
+  clips: [Clip],
+  spare: Int,
+  rendered: RenderedList,
+  shot_names: [Text],
+) -> Bool {
+  any usual: Answer, in_shots: Set<Frame>, strays: Strays, fourth: List<u8> {
+    answer.text.bytes == usual.text.bytes + fourth
+      and answer.exit_code == (if strays.frames.is_empty() { usual.exit_code } else { 1 })
+      and (every frame: Frame { in_shots.has(frame) == rendered.has(frame) })
+      and is_comparison(usual, clips, spare, in_shots, shot_names)
+      and strays.are_of(rendered)
+      and report.is_report_of_strays(fourth, strays)
+  }
+}
+
+fn compare_with_strays(
+  clips: [Clip],
+  spare: FrameCount,
+  rendered: RenderedList,
+  shot_names: [Text],
+) -> Answer {
+  claim is_comparison_with_strays(result, clips, spare, rendered, shot_names)
+
+  usual = compare(clips, spare, rendered.frames(), shot_names)
+  strays = rendered.strays()
+  Answer {
+    text: usual.text + report.strays(strays),
+    exit_code: if strays.frames.is_empty() { usual.exit_code } else { 1 },
+  }
+}
+
 fn Command.answer(self, cuts: CutList) -> Answer {
   claim if succeeds {
     cuts.final_clips() returns clips and cuts.describes(clips) and match self {
@@ -110,6 +155,13 @@ fn Command.answer(self, cuts: CutList) -> Answer {
         result.exit_code == 0 and is_render_list(result.text, clips, options.spare, cuts.shot_names)
       :frames(_) =>
         result.exit_code == 0 and report.is_playback_of(result.text, clips, cuts.shot_names)
+      :compare(_, options) if options.rendered is some(file) => any read_rendered(
+        named, asked,
+      ) returned rendered {
+        named == file
+          and asked == cuts
+          and is_comparison_with_strays(result, clips, options.spare, rendered, cuts.shot_names)
+      }
       :compare(_, options) => any old_mapping.rendered_frames(asked, spare) returned rendered {
         asked == cuts
           and spare == options.spare
@@ -129,13 +181,11 @@ fn Command.answer(self, cuts: CutList) -> Answer {
     :list(_, options) => Answer {
       text: report.list(RenderList(final_cut, options.spare).frames, cuts.shot_names),
     }
+    :compare(_, options) if options.rendered is some(file) =>
+      compare_with_strays(final_cut, options.spare, read_rendered(file, cuts), cuts.shot_names)
     :compare(_, options) => {
       rendered = old_mapping.rendered_frames(cuts, options.spare)
-      comparison = Comparison(RenderList(final_cut, options.spare), rendered)
-      Answer {
-        text: report.differences(comparison, cuts.shot_names),
-        exit_code: if comparison.is_match() { 0 } else { 1 },
-      }
+      compare(final_cut, options.spare, rendered, cuts.shot_names)
     }
     :frames(_) => Answer { text: report.frames(final_cut, cuts.shot_names) }
   }
@@ -145,6 +195,9 @@ fn Command.answer(self, cuts: CutList) -> Answer {
 fn run(command: Command) -> u8 {
   // The old mapping has no say in what's rendered now.
   claim if command is not :compare(_, _) { OldMapping.render_lists never called }
+  claim if command is :compare(_, options) and options.rendered is not none {
+    OldMapping.render_lists never called
+  }
 
   // **What's printed** is the answer for the cut list in the file, and nothing else.
   claim before parser.parse(parsed) {

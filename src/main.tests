@@ -158,6 +158,21 @@ fn under_heading(heading: Str, cuts: CutList, frames: Set<Frame>) -> Text {
   "{heading}: {frames.size.with_noun("frame")}\n" + in_full(cuts, frames, indent: "  ")
 }
 
+fn three_headings(
+  cuts: CutList,
+  on_screen: Set<Frame>,
+  wanted: Set<Frame>,
+  rendered: Set<Frame>,
+) -> Text {
+  under_heading("never rendered, on screen", cuts, on_screen.difference(rendered))
+    + under_heading(
+      "never rendered, spare",
+      cuts,
+      wanted.difference(on_screen).difference(rendered),
+    )
+    + under_heading("rendered needlessly", cuts, rendered.difference(wanted))
+}
+
 test "each command prints what the models say, for a generated text" (
   plan: Plan,
   style: Style,
@@ -182,13 +197,7 @@ test "each command prints what the models say, for a generated text" (
     rendered = model.frames_to_render(old_model.watch(cuts), spare)
     expect expanded(run_command("compare cut --spare {spare}")) == CommandResult {
       exit_code: if wanted == rendered { 0 } else { 1 },
-      stdout: under_heading("never rendered, on screen", cuts, on_screen.difference(rendered))
-        + under_heading(
-          "never rendered, spare",
-          cuts,
-          wanted.difference(on_screen).difference(rendered),
-        )
-        + under_heading("rendered needlessly", cuts, rendered.difference(wanted)),
+      stdout: three_headings(cuts, on_screen, wanted, rendered),
     }
   })
 }
@@ -315,8 +324,79 @@ test "list leaves out what's rendered, and still has the whole cut's spare frame
   })
 }
 
+test "compare sets the render list against what's rendered, and then gives the strays"
+    with scenarios {
+  lines = [
+    "rate 24",
+    "shot b.v2 1-40",
+    "shot a 1001-1020",
+    "sequence s",
+    "clip a",
+    "final",
+    "clip a 00:00:00:04 00:00:00:12 speed 2",
+    "clip b.v2 00:00:00:10 00:00:00:14",
+  ]
+  rendered = """
+    a 1004-1009,1019-1022
+    out/b.v2.0011.exr
+    out/b.v2.0012.exr
+    out/b.v2.0012.png
+    b.v2 13-15
+    s 1-10x4
+    Zed.7.exr
+    a.1021.exr
+
+    """
+  with_rendered(lines, rendered, () => {
+    stdout = """
+      never rendered, on screen: 1 frame
+        a 1011
+      never rendered, spare: 2 frames
+        b.v2 10
+        a 1012
+      rendered needlessly: 4 frames
+        a 1006,1008,1019-1020
+      not in any shot: 6 frames
+        Zed 7
+        a 1021-1022
+        s 1-9x4
+
+      """
+    expect run_command("compare cut --rendered done --spare 1")
+      == CommandResult { exit_code: 1, stdout }
+  })
+}
+
+const no_differences = """
+  never rendered, on screen: 0 frames
+  never rendered, spare: 0 frames
+  rendered needlessly: 0 frames
+
+  """
+
+test "compare exits with 0 if just the render list is rendered, and with 1 for a stray"
+    with scenarios {
+  with_rendered(["rate 24", "shot a 1-10", "final", "clip a speed 3"], "a 1-10x3\n", () => {
+    expect run_command("compare cut --rendered done --spare 0")
+      == CommandResult { stdout: no_differences + "not in any shot: 0 frames\n" }
+
+    write_file("done", "a 1-13x3\n")
+    expect run_command("compare cut --rendered done --spare 0") == CommandResult {
+      exit_code: 1,
+      stdout: no_differences + "not in any shot: 1 frame\n  a 13\n",
+    }
+  })
+}
+
+test "compare with a rendered list doesn't run the old mapping, which would fail here"
+    with scenarios {
+  with_rendered(["shot a 1-9", "final", "clip a speed 9000000 speed 1/9000000"], "a 1-9", () => {
+    expect run_command("compare cut --rendered done").exit_code == 0
+  })
+}
+
 test "an error in the rendered list names the file, and the line if there is one" with scenarios {
-  command = "list"
+  command = each("list", "compare")
   with_rendered(["rate 24", "shot a 1-10", "final", "clip a"], "a 1-4\n\na 9-6\n", () => {
     stderr = "retime: \"done\": line 3: the range 9-6 runs downward\n"
     expect run_command("{command} cut --rendered done") == CommandResult { exit_code: 2, stderr }
@@ -326,7 +406,7 @@ test "an error in the rendered list names the file, and the line if there is one
 }
 
 test "a mistake in the cut list comes first, even one that takes mapping to find" with scenarios {
-  command = "list"
+  command = each("list", "compare")
   with_rendered(
     ["rate 24", "shot a 1-3", "final", "clip a 00:00:00:00 00:00:00:04"],
     "a 9-6",
@@ -337,6 +417,15 @@ test "a mistake in the cut list comes first, even one that takes mapping to find
       }
     },
   )
+}
+
+fn fourth_heading(strays: [(Text, List<Int>)]) -> Text {
+  var text = "not in any shot: {strays.sum(((_, numbers)) => numbers.size).with_noun("frame")}\n"
+  for (name, numbers) in strays {
+    text.add("  {name} {numbers.map(number => "{number}").join(",")}\n")
+  }
+
+  text
 }
 
 test "with a generated rendered list, each command prints what the models say" (
@@ -353,6 +442,13 @@ test "with a generated rendered list, each command prints what the models say" (
   with_rendered([style.write(cuts)], farm.write(), () => {
     left = run_command("list cut --rendered done --spare {spare}")
     expect expanded(left) == CommandResult { stdout: in_full(cuts, wanted.difference(rendered)) }
+
+    on_screen = Set.of(watched.map(seen => seen.frame))
+    strays = farm.strays(cuts)
+    expect expanded(run_command("compare cut --rendered done --spare {spare}")) == CommandResult {
+      exit_code: if wanted == rendered and strays.is_empty() { 0 } else { 1 },
+      stdout: three_headings(cuts, on_screen, wanted, rendered) + fourth_heading(strays),
+    }
 
     write_file("done", farm.write() + left.stdout)
     expect run_command("list cut --rendered done --spare {spare}") == CommandResult {}

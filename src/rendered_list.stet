@@ -10,6 +10,12 @@ data Run { shot: Shot, span: Span }
 
 fn Run.has(self, frame: Frame) -> Bool { frame.shot == @shot and @span.has(frame.number) }
 
+fn Run.frames(self) -> List<Frame> {
+  claim every frame: Frame { result.has(frame) == @has(frame) }
+
+  @span.numbers().map(number => Frame { shot: @shot, number })
+}
+
 // A *stray* is a frame whose name is no shot's, or that's outside its shot.
 data StrayRun { name: Text, span: Span }
 
@@ -107,9 +113,61 @@ pub fn RenderedList.lacking(self, take wanted: Set<Frame>) -> Set<Frame> {
     if run.span.size() > wanted.size {
       wanted.retain(frame => not run.has(frame))
     } else {
-      for number in run.span.numbers() { wanted.swap_remove(Frame { shot: run.shot, number }) }
+      for frame in run.frames() { wanted.swap_remove(frame) }
     }
   }
 
   wanted
+}
+
+pub fn RenderedList.frames(self) -> Set<Frame> {
+  claim every frame: Frame { result.has(frame) == @has(frame) }
+
+  runs = @joined_runs()
+  var frames = Set<Frame>()
+  for index, run in runs {
+    invariant every frame: Frame {
+      frames.has(frame) == runs[..index].any(done => done.has(frame))
+    }
+
+    frames.extend(run.frames())
+  }
+
+  frames
+}
+
+// To be listed like other frames, strays get a stand-in shot for each of `names`.
+pub data Strays { names: List<Text> = [], frames: Set<Frame> = Set() }
+
+fn stand_in(id: Size) -> Shot { Shot { id, first: 0, last: 999_999_999 } }
+
+// Whether these are just the list's strays, each of them once, with their names in byte order.
+pub spec fn Strays.are_of(self, rendered: RenderedList) -> Bool {
+  (every later in 1..@names.size { @names[later - 1] < @names[later] })
+    and (every frame in @frames {
+      frame.shot == stand_in(frame.shot.id)
+        and frame.shot.id < @names.size
+        and rendered.has_stray(@names[frame.shot.id], frame.number)
+    })
+    and every name: Text, number: Int {
+      if rendered.has_stray(name, number) { @has(name, number) }
+    }
+}
+
+pub spec fn Strays.has(self, name: Text, number: Int) -> Bool {
+  any id, known in @names {
+    known == name and @frames.has(Frame { shot: stand_in(id), number })
+  }
+}
+
+pub fn RenderedList.strays(self) -> Strays {
+  claim result.are_of(self)
+
+  var strays = Strays {}
+  for run in @stray_runs.sorted_by(run => run.name[..]) {
+    if strays.names.last() != run.name { strays.names.push(run.name) }
+    strays.frames.extend(Run { shot: stand_in(strays.names.size - 1), span: run.span }.frames())
+  }
+
+  strays
 }

@@ -5,7 +5,7 @@ type Number = Int where 0 <= it < 40
 type Gap = Int where 1 <= it <= 4
 data Drawn { is_chase: Bool, one_end: Number, other_end: Number, step: Gap }
 
-test "the frames that are lacking are those that no span counts out" (
+test "the frames that are rendered are those that a span counts out, and the rest are lacking" (
   lines: List<Drawn>,
   asked: List<(Bool, Number)>,
 ) {
@@ -24,6 +24,7 @@ test "the frames that are lacking are those that no span counts out" (
     number,
   }))
 
+  expect rendered.frames() == counted
   expect rendered.lacking(wanted) == wanted.difference(counted)
 }
 
@@ -43,4 +44,13 @@ test "the limit on strays counts repeats, and both sides of a shot, but not its 
 
   rendered.add("chase", chase, Span { first: 10, last: 30, step: 3 })
   expect rendered.add("chase", chase, Span { first: 9, last: 9 }) fails TooManyStrays {}
+}
+
+test "strays' names are in byte order" {
+  var rendered = RenderedList()
+  for name in ["é", "a9", "Z", "a10", "a", "Z"] {
+    rendered.add(name, none, Span { first: 1, last: 1 })
+  }
+
+  expect rendered.strays().names == ["Z", "a", "a10", "a9", "é"]
 }

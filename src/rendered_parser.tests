@@ -11,8 +11,7 @@ fn named(text: [u8]) -> Text {
   }
 
   rendered = parse(text, cuts) catch e { return "{e.line}: {e.message}" }
-  all = Set.of(cuts.shots.flat_map(shot => shot.frames_between(0, 20)))
-  report.list(all.difference(rendered.lacking(all)), names)
+  report.list(rendered.frames(), names)
 }
 
 test "ranges may end between steps, repeat, overlap and come in any order" {

@@ -3,6 +3,7 @@ import ./clip { Clip }
 import ./comparison { Comparison }
 import ./frame_ranges { Line }
 import ./mapping
+import ./rendered_list { Strays }
 import ./shot { Frame, Shot }
 
 spec fn name_of(shot: Shot, shot_names: [Text]) -> [u8] { (shot_names.get(shot.id) else "").bytes }
@@ -114,4 +115,14 @@ pub fn differences(comparison: Comparison, shot_names: [Text]) -> Text {
   section("never rendered, on screen", comparison.missed_on_screen, shot_names)
     + section("never rendered, spare", comparison.missed_spare, shot_names)
     + section("rendered needlessly", comparison.needless, shot_names)
+}
+
+pub spec fn is_report_of_strays(text: [u8], found: Strays) -> Bool {
+  is_section(text, "not in any shot", found.frames, found.names)
+}
+
+pub fn strays(found: Strays) -> Text {
+  claim is_report_of_strays(result, found)
+
+  section("not in any shot", found.frames, found.names)
 }
