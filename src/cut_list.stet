@@ -3,6 +3,7 @@ import ./clip { Clip }
 import ./fraction { Fraction, Ratio }
 import ./mapping
 import ./shot { FrameCount, Shot, max_frames }
+import ./timeline { Timeline }
 
 pub type Speed = Fraction where it.is_positive()
 pub type HoldLength = Int where 1 <= it <= max_frames
@@ -22,6 +23,7 @@ pub data CutList {
   shot_names: List<Text> = [],
   sequences: List<List<Event>> = [],
   final_cut: List<Event> = [],
+  timeline: Timeline? = none,  // There's none if the list has no rate.
 }
 
 pub data Mistake { line: Int, message: Text }

@@ -298,7 +298,7 @@ const trailer = """
   sequence flashback
     clip chase 01:00:01:00 01:00:03:00 speed 200%
     clip fall reverse speed 4/3
-  final
+  final at 01:00:00:00
     clip wave hold 00:00:00:12 for 6
     clip flashback speed 1.5
   """

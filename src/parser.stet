@@ -15,6 +15,7 @@ type Parser {
   cuts: CutList = CutList {},
   names: Map<Text, Named> = Map(),
   rate: Text? = none,
+  final_starts_at: Timecode? = none,
   block: Block? = none,
   line: Int = 1,
 }
@@ -145,7 +146,12 @@ fn Parser.start_sequence(edit self, words: [Str]) {
 }
 
 fn Parser.start_final(edit self, words: [Str]) {
-  if not words.is_empty() { fail @mistake("expected nothing after final") }
+  @final_starts_at = match words {
+    [] => none
+    ["at", start] => @timecode(start)
+    else => fail @mistake("expected final [at TIMECODE]")
+  }
+
   if not @cuts.final_cut.is_empty() { fail @mistake("there's already a final cut") }
   @block = Block { name: none, line: @line }
 }
@@ -201,5 +207,9 @@ pub fn parse(text: Str) -> CutList {
 
   parser.end_block()
   if parser.cuts.final_cut.is_empty() { fail parser.mistake("the list ends with no final cut") }
+  if parser.rate is some(rate) {
+    parser.cuts.timeline = timecode.timeline_from(parser.final_starts_at, rate)
+  }
+
   parser.cuts
 }

@@ -1,5 +1,6 @@
 import ./mapping
 import ./model { Plan }
+import ./timeline { Timeline }
 import ./writer { Rate, Start, Style, Written }
 
 const example = """
@@ -8,7 +9,7 @@ const example = """
 
   sequence dream
     clip fall 00:00:59;25 00:01:00;02 speed 200% reverse
-  final
+  final at 01:00:00;00
     clip dream hold 00:00:00;01 for 6
   """
 
@@ -26,12 +27,16 @@ test "every kind of line is read" {
     shot_names: ["fall"],
     sequences: [[fall]],
     final_cut: [Event { line: 7, source: :sequence(0), trim: none, retimes: [:hold(1, 6)] }],
+    timeline: Timeline { start: 107_892, per_second: 30, dropped: 2 },
   }
 }
 
 test "a generated edit reads back from its text, at every rate" (plan: Plan, style: Style) {
   cuts = plan.cut_list()
-  for rate in Rate.all { expect parse(Style { ..style, rate }.write(cuts)) == cuts }
+  for rate in Rate.all {
+    at_rate = Style { ..style, rate }
+    expect parse(at_rate.write(cuts)) == at_rate.timed(cuts)
+  }
 }
 
 // Generated edits seldom cross the top of an hour.
@@ -45,7 +50,7 @@ test "a drop-frame clip can cross any minute of the day" {
 
   for minute in 0..24 * 60 - 1 {
     style = Style { rate, starts: [Start { minute, lead: 3 }, none, none], notation: :ratio }
-    expect parse(style.write(cuts)) == cuts
+    expect parse(style.write(cuts)) == style.timed(cuts)
   }
 }
 
@@ -83,6 +88,23 @@ test "mistakes in rates and shots" {
   expect complaint("shot \x1b 1-2") == "3: a name can't have a control character"
   expect complaint("shot b {each("5", "5-4", "-1-5", "1-1000000000")}")
     .starts_with("3: expected frames")
+}
+
+test "mistakes in the final cut's timecode" {
+  expect complaint("final {each("at", "01:00:00:00", "at 01:00:00:00 on")}|clip a")
+    == "3: expected final [at TIMECODE]"
+  expect complaint("final at 24:00:00:00|clip a")
+    == "3: 24:00:00:00 isn't a timecode: there's no such time of day"
+  expect parse("shot a 1-2\nfinal at 01:00:00:00\nclip a\nrate 24") fails Mistake {
+    line: 2,
+    message: "a rate line has to come before any timecode",
+  }
+}
+
+test "a list has a timeline if it has a rate, even one that comes last" {
+  expect parse("shot a 1-2\nfinal\nclip a").timeline is none
+  expect parse("shot a 1-2\nfinal\nclip a\nrate 50").timeline
+    == Timeline { start: 0, per_second: 50, dropped: 0 }
 }
 
 test "mistakes in clips" {
@@ -128,7 +150,7 @@ test "whatever is in a name, the edit reads back the same or is refused" (
       continue
     }
 
-    expect parsed == cuts
+    expect parsed == style.timed(cuts)
   }
 }
 
@@ -167,7 +189,7 @@ test "however a comment ends, the edit reads back the same or is refused" (
         continue
       }
 
-      expect parsed == cuts
+      expect parsed == style.timed(cuts)
     }
   }
 }
@@ -232,12 +254,12 @@ fn first_mix(timecodes: [Written]) -> Mistake? {
   none
 }
 
-const owners: List<Text> = ["wide", "close", "pan", "reel0", "reel1", "hold"]
+const owners: List<Text> = ["wide", "close", "pan", "reel0", "reel1", "hold", "final"]
 
 test "an edit with both kinds of timecode reads back the same, unless a source mixes them" (
   plan: Plan,
   drawn: Style,
-  are_drop_frame: [Bool; 6],
+  are_drop_frame: [Bool; 7],
   drawn_slips: [u8; 4],
 ) {
   cuts = plan.cut_list()
@@ -259,7 +281,8 @@ test "an edit with both kinds of timecode reads back the same, unless a source m
       continue
     }
 
-    expect parsed == cuts
+    is_drop_frame = timecodes.any(written => written.owner == "final" and written.word.has(';'))
+    expect parsed == (if is_drop_frame { style } else { style.non_drop() }).timed(cuts)
     expect first_mix(timecodes) is none
   }
 }

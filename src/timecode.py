@@ -8,6 +8,10 @@ def rates():
     return list(framemap.RATES)
 
 
+def counting(rate):
+    return framemap.RATES[rate]
+
+
 def frames(timecode, rate):
     try:
         return framemap.read_timecode(timecode, rate)

@@ -1,11 +1,15 @@
 // Timecodes, and the old Python module's reader for them, which timecode.py calls.
 import ./shot { FrameCount }
+import ./timeline { Dropped, PerSecond, Timeline }
 
 pub data InvalidTimecode { reason: Text }
 
 pub port Timecodes {
   // The frame rates that it knows, such as "23.976".
   rates() readonly -> List<Text>
+
+  // Returns the frames in a timecode's second, and the labels that drop-frame skips in a minute.
+  counting(rate: Str) readonly -> (PerSecond, Dropped)
 
   // Returns how many frames after 00:00:00:00 a timecode is, at one of those rates.
   frames(timecode: Str, rate: Str) readonly -> FrameCount fails InvalidTimecode
@@ -35,4 +39,14 @@ pub fn Timecode.frames_after(self, start: Timecode?) -> Int {
   proved require if start is some(other) { other.kind == @kind }
 
   @frames - (start?.frames else 0)
+}
+
+// With no `start`, it starts at 00:00:00:00, and is non-drop.
+pub fn timeline_from(start: Timecode?, rate: Str) -> Timeline {
+  (per_second, dropped) = Timecodes.counting(rate)
+  Timeline {
+    start: start?.frames_after(none) else 0,
+    per_second,
+    dropped: if start?.kind == Kind.drop_frame { dropped } else { 0 },
+  }
 }

@@ -2,6 +2,7 @@
 // timecode by counting labels one at a time, so it shares no formula with the Python reader.
 import ./cut_list { CutList, Event, Retime }
 import ./fraction { Fraction }
+import ./timeline { Timeline }
 
 pub table Rate | written: Str | per_second: Int | dropped: Int {
   film_ntsc    | "23.976"     | 24              | 0
@@ -26,7 +27,7 @@ type Lead = Int where 1 <= it <= 12
 pub type Notation = ratio | decimal | percent
 
 // All that a cut list's text has besides its edit. `starts` has one for each shot.
-pub data Style { rate: Rate, starts: [Start?; 3], notation: Notation }
+pub data Style { rate: Rate, starts: [Start?; 3], notation: Notation, final_start: Start? = none }
 
 data Label { minute: Int = 0, second: Int = 0, frame: Int = 0 }
 
@@ -47,6 +48,34 @@ fn Style.timecode(self, start: Start?, frames: Int) -> Text {
   time = [label.minute / 60, label.minute % 60, label.second].map(part => part.zero_pad(2))
   "{time.join(":")}{if @rate.dropped > 0 { ";" } else { ":" }}{label.frame.zero_pad(2)}"
 }
+
+pub fn Style.non_drop(self) -> Style {
+  rate = Rate.all.first_where(rate => rate.written == @rate.written and rate.dropped == 0)
+    else panic("each rate has a non-drop form")
+  Style { ..self, rate }
+}
+
+pub fn Style.final_timecode(self, tick: Int) -> Text {
+  if @final_start is none {
+    @non_drop().timecode(none, tick)
+  } else {
+    @timecode(@final_start, tick)
+  }
+}
+
+pub fn Style.timeline(self) -> Timeline {
+  per_second = @rate.per_second
+  at = @final_start else return Timeline { start: 0, per_second, dropped: 0 }
+  var frames = 0
+  for minute in 0..=at.minute {
+    frames += 60 * per_second - if minute % 10 == 0 { 0 } else { @rate.dropped }
+  }
+
+  Timeline { start: frames - at.lead, per_second, dropped: @rate.dropped }
+}
+
+// What the text of this edit should read back as.
+pub fn Style.timed(self, cuts: CutList) -> CutList { CutList { ..cuts, timeline: @timeline() } }
 
 // A speed that has no short decimal is written as a ratio, whatever the notation.
 fn Style.speed(self, speed: Fraction) -> Text {
@@ -97,8 +126,9 @@ pub fn Style.write(self, cuts: CutList) -> Text {
     lines.push("shot {cuts.shot_names[shot.id]} {shot.first}-{shot.last}{at}")
   }
 
+  final_line = if @final_start is none { "final" } else { "final at {@final_timecode(0)}" }
   for index, events in cuts.sequences + [cuts.final_cut] {
-    lines.push(if index < cuts.sequences.size { "sequence reel{index}" } else { "final" })
+    lines.push(if index < cuts.sequences.size { "sequence reel{index}" } else { final_line })
     for event in events {
       lines.grow_to(event.line - 1, "")
       lines.push(@clip_line(cuts, event))
@@ -108,7 +138,8 @@ pub fn Style.write(self, cuts: CutList) -> Text {
   lines.join("\n")
 }
 
-// A timecode in a cut list's text. `owner` is the name of its shot or sequence, or "hold".
+// A timecode in a cut list's text. `owner` is the name of its shot or sequence, or "hold" or
+// "final".
 pub data Written { owner: Text, line: Int, word: Text }
 
 // Writes an edit with both kinds of timecode, and lists them in order. `is_drop_frame` chooses the
@@ -118,9 +149,7 @@ pub fn Style.write_mixed(
   cuts: CutList,
   is_drop_frame: fn(Str, Int) -> Bool,
 ) -> (Text, List<Written>) {
-  rate = Rate.all.first_where(rate => rate.written == @rate.written and rate.dropped == 0)
-    else panic("each rate has a non-drop form")
-  (drop_frame, non_drop) = (@write(cuts), Style { ..self, rate }.write(cuts))
+  (drop_frame, non_drop) = (@write(cuts), @non_drop().write(cuts))
 
   var text = "", timecodes = List<Written>()
   for index, line in non_drop.lines() {
@@ -128,7 +157,14 @@ pub fn Style.write_mixed(
     for position in 0..words.size {
       var word = words[position]
       if word.contains(":") {
-        owner = if words[position - 1] == "hold" { "hold" } else { words[1] }
+        owner = if words[position - 1] == "hold" {
+          "hold"
+        } else if words[0] == "final" {
+          "final"
+        } else {
+          words[1]
+        }
+
         if is_drop_frame(owner, timecodes.size) { word = others[position] }
         timecodes.push(Written { owner, line: index + 1, word })
       }
