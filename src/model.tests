@@ -205,3 +205,15 @@ pub fn frames_to_render(watched: [Seen], spare: Int) -> Set<Frame> {
 
   frames
 }
+
+// Returns the start and end of each run of frames that come through the same clip lines, and aren't
+// rendered.
+pub fn holes(watched: [Seen], rendered: Set<Frame>) -> List<(Int, Int)> {
+  var found = List<(Int, Int)>(), start = 0
+  for alike in watched.chunks_by(seen => (seen.lines, rendered.has(seen.frame))) {
+    if not rendered.has(alike[0].frame) { found.push((start, start + alike.size)) }
+    start += alike.size
+  }
+
+  found
+}
