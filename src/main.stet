@@ -8,36 +8,46 @@ import system
 import ./clip { Clip }
 import ./comparison { Comparison }
 import ./cut_list { CutList, Mistake }
+import ./holes { Showing }
 import ./old_mapping { OldMapping }
 import ./parser
+import ./playhead { Ticks }
 import ./render_list { RenderList, is_needed, is_on_screen }
 import ./rendered_list { RenderedList, Strays }
 import ./rendered_parser
 import ./report
 import ./shot { Frame, FrameCount }
+import ./timeline { Timeline }
 
 // Works out which frames of each shot to render for a retimed edit.
 type Command =
   | list(cut_list: cli.File, Options)  // print the ranges of frames to render
   // print what the old mapping or --rendered missed or wasted
   | compare(cut_list: cli.File, Options)
-  | frames(cut_list: cli.File)  // print what each frame of the final cut shows
+  | frames(cut_list: cli.File)               // print what each frame of the final cut shows
+  | holes(cut_list: cli.File, HolesOptions)  // print the stretches of the final cut that won't play
 
 data Options {
   spare: FrameCount = 8,  // frames of the shot to add on each side of a cut
   rendered: cli.File?,    // the ranges or paths of the frames that have been rendered
 }
 
+data HolesOptions {
+  rendered: cli.File,  // the ranges or paths of the frames that have been rendered
+}
+
 Command is cli.Cli
 Options is cli.Cli { spare as "--spare N", rendered as "--rendered FILE" }
+HolesOptions is cli.Cli { rendered as "--rendered FILE" }
 
 fn Command.file(self) -> cli.File {
   match self {
-    :list(file, _) | :compare(file, _) | :frames(file) => file
+    :list(file, _) | :compare(file, _) | :frames(file) | :holes(file, _) => file
   }
 }
 
 data RenderedMistake { file: Text, mistake: Mistake }
+data NoRate {}
 
 fn read_rendered(file: cli.File, cuts: CutList) -> RenderedList {
   claim if succeeds {
@@ -54,7 +64,7 @@ fn read_rendered(file: cli.File, cuts: CutList) -> RenderedList {
   }
 }
 
-// The exit code is 1 if a comparison finds a difference.
+// The exit code is 1 if a comparison finds a difference, or there's a hole.
 data Answer { text: Text, exit_code: u8 = 0 }
 
 spec fn is_render_list(text: [u8], clips: [Clip], spare: Int, shot_names: [Text]) -> Bool {
@@ -140,6 +150,37 @@ fn compare_with_strays(
   }
 }
 
+spec fn is_list_of_holes(
+  answer: Answer,
+  clips: [Clip],
+  rendered: RenderedList,
+  timeline: Timeline,
+  shot_names: [Text],
+) -> Bool {
+  any shown: List<Showing>, found: List<Ticks> {
+    holes.is_playback(shown, clips)
+      and holes.are_holes_in(found, shown, rendered)
+      and report.is_report_of_holes(answer.text, found, shown, timeline, shot_names)
+      and answer.exit_code == (if found.is_empty() { 0 } else { 1 })
+  }
+}
+
+fn list_holes(
+  clips: [Clip],
+  rendered: RenderedList,
+  timeline: Timeline,
+  shot_names: [Text],
+) -> Answer {
+  claim is_list_of_holes(result, clips, rendered, timeline, shot_names)
+
+  shown = holes.playback(clips)
+  found = holes.find(shown, rendered)
+  Answer {
+    text: report.hole_lines(found, shown, timeline, shot_names),
+    exit_code: if found.is_empty() { 0 } else { 1 },
+  }
+}
+
 fn Command.answer(self, cuts: CutList) -> Answer {
   claim if succeeds {
     cuts.final_clips() returns clips and cuts.describes(clips) and match self {
@@ -167,6 +208,12 @@ fn Command.answer(self, cuts: CutList) -> Answer {
           and spare == options.spare
           and is_comparison(result, clips, spare, rendered, cuts.shot_names)
       }
+      :holes(_, options) => any read_rendered(named, asked) returned rendered {
+        named == options.rendered
+          and asked == cuts
+          and cuts.timeline is some(timeline)
+          and is_list_of_holes(result, clips, rendered, timeline, cuts.shot_names)
+      }
     }
   }
 
@@ -188,6 +235,10 @@ fn Command.answer(self, cuts: CutList) -> Answer {
       compare(final_cut, options.spare, rendered, cuts.shot_names)
     }
     :frames(_) => Answer { text: report.frames(final_cut, cuts.shot_names) }
+    :holes(_, options) => {
+      timeline = cuts.timeline else fail NoRate {}
+      list_holes(final_cut, read_rendered(options.rendered, cuts), timeline, cuts.shot_names)
+    }
   }
 }
 
@@ -243,6 +294,7 @@ fn main() -> u8 {
       Mistake(mistake) => report_error("line {mistake.line}: {mistake.message}")
       RenderedMistake(found) =>
         report_error("\"{found.file}\": line {found.mistake.line}: {found.mistake.message}")
+      NoRate(_) => report_error("holes needs a cut list with a rate line, to write its timecodes")
       glue.LibraryError(error) => report_error("the old mapping failed: {error.message}")
       io.Error(error) => report_error("{error}")
     }

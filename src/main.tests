@@ -115,7 +115,7 @@ test "a reader that goes away ends the tool with 141" with scenarios {
 fn expand_ranges(printed: Str) -> Text {
   var text = ""
   for line in printed.lines() {
-    if line.contains(":") {
+    if line.contains(": ") {
       text.add("{line}\n")
       continue
     }
@@ -395,8 +395,66 @@ test "compare with a rendered list doesn't run the old mapping, which would fail
   })
 }
 
+test "holes prints each stretch that won't play, and exits with 1" with scenarios {
+  with_rendered([trailer], last_night, () => {
+    stdout = "01:00:01:08 01:00:01:11 chase 1031-1037x3\n01:00:02:21 01:00:02:22 fall 1002\n"
+    expect run_command("holes cut --rendered done") == CommandResult { exit_code: 1, stdout }
+  })
+}
+
+test "holes are in drop-frame if the final cut is, and end at cuts but not at holds"
+    with scenarios {
+  lines = [
+    "rate 29.97",
+    "shot a 1-100",
+    "sequence s",
+    "clip a 00:00:00:00 00:00:00:03",
+    "clip a 00:00:00:03 00:00:00:06",
+    "final at 01:00:59;26",
+    "clip s hold 00:00:00:01 for 2",
+    "clip a 00:00:01:00 00:00:01:04 reverse speed 1/2",
+  ]
+  with_rendered(lines, "a 1,32\n", () => {
+    stdout = """
+      01:00:59;27 01:01:00;03 a 2-3
+      01:01:00;03 01:01:00;06 a 4-6
+      01:01:00;06 01:01:00;10 a 33-34
+      01:01:00;12 01:01:00;14 a 31
+
+      """
+    expect run_command("holes cut --rendered done") == CommandResult { exit_code: 1, stdout }
+  })
+}
+
+test "with an empty rendered list, a clip is one hole, even past midnight" with scenarios {
+  with_rendered(
+    ["rate 25", "shot a 1-10", "final at 23:59:59:22", "clip a reverse speed 2"],
+    "",
+    () => {
+      expect run_command("holes cut --rendered done")
+        == CommandResult { exit_code: 1, stdout: "23:59:59:22 24:00:00:02 a 2-10x2\n" }
+    },
+  )
+}
+
+test "holes needs a rendered list, and takes no spare frames" with scenarios {
+  with_rendered([trailer], last_night, () => {
+    expect run_command("holes cut")
+      == CommandResult { exit_code: 2, stderr: "retime: --rendered is needed (see --help)\n" }
+    expect run_command("holes cut --rendered done --spare 0")
+      == CommandResult { exit_code: 2, stderr: "retime: unknown option --spare (see --help)\n" }
+  })
+}
+
+test "holes needs a rate, and says so before it reads the rendered list" with scenarios {
+  with_rendered(["shot a 1-10", "final", "clip a"], each("a 1-4\n", "a 9-6\n"), () => {
+    stderr = "retime: holes needs a cut list with a rate line, to write its timecodes\n"
+    expect run_command("holes cut --rendered done") == CommandResult { exit_code: 2, stderr }
+  })
+}
+
 test "an error in the rendered list names the file, and the line if there is one" with scenarios {
-  command = each("list", "compare")
+  command = each("list", "compare", "holes")
   with_rendered(["rate 24", "shot a 1-10", "final", "clip a"], "a 1-4\n\na 9-6\n", () => {
     stderr = "retime: \"done\": line 3: the range 9-6 runs downward\n"
     expect run_command("{command} cut --rendered done") == CommandResult { exit_code: 2, stderr }
@@ -406,7 +464,7 @@ test "an error in the rendered list names the file, and the line if there is one
 }
 
 test "a mistake in the cut list comes first, even one that takes mapping to find" with scenarios {
-  command = each("list", "compare")
+  command = each("list", "compare", "holes")
   with_rendered(
     ["rate 24", "shot a 1-3", "final", "clip a 00:00:00:00 00:00:00:04"],
     "a 9-6",
@@ -450,7 +508,17 @@ test "with a generated rendered list, each command prints what the models say" (
       stdout: three_headings(cuts, on_screen, wanted, rendered) + fourth_heading(strays),
     }
 
+    var stdout = ""
+    for (start, end) in model.holes(watched, rendered) {
+      points = "{style.final_timecode(start)} {style.final_timecode(end)} "
+      stdout.add(in_full(cuts, Set.of(watched[start..end].map(seen => seen.frame)), points))
+    }
+
+    expect expanded(run_command("holes cut --rendered done"))
+      == CommandResult { exit_code: if stdout.is_empty() { 0 } else { 1 }, stdout }
+
     write_file("done", farm.write() + left.stdout)
+    expect run_command("holes cut --rendered done") == CommandResult {}
     expect run_command("list cut --rendered done --spare {spare}") == CommandResult {}
   })
 }

@@ -2,9 +2,12 @@
 import ./clip { Clip }
 import ./comparison { Comparison }
 import ./frame_ranges { Line }
+import ./holes { Showing }
 import ./mapping
+import ./playhead { Ticks }
 import ./rendered_list { Strays }
 import ./shot { Frame, Shot }
+import ./timeline { Timeline }
 
 spec fn name_of(shot: Shot, shot_names: [Text]) -> [u8] { (shot_names.get(shot.id) else "").bytes }
 
@@ -125,4 +128,57 @@ pub fn strays(found: Strays) -> Text {
   claim is_report_of_strays(result, found)
 
   section("not in any shot", found.frames, found.names)
+}
+
+// Whether the text has the hole's in and out points, and then just the frames that it should show.
+spec fn is_hole_line(
+  text: [u8],
+  hole: Ticks,
+  shown: [Showing],
+  timeline: Timeline,
+  shot_names: [Text],
+) -> Bool {
+  hole.end <= shown.size and any in_point: List<u8>, out_point: List<u8>, lacking: Set<Frame> {
+    timeline.is_timecode_of(in_point, hole.start)
+      and timeline.is_timecode_of(out_point, hole.end)
+      and is_list_of(text, lacking, shot_names, in_point + " " + out_point + " ")
+      and every frame: Frame {
+        lacking.has(frame) == any showing in shown[hole.start..hole.end] { showing.frame == frame }
+      }
+  }
+}
+
+fn hole_line(hole: Ticks, shown: [Showing], timeline: Timeline, shot_names: [Text]) -> Text {
+  claim is_hole_line(result, hole, shown, timeline, shot_names)
+
+  lacking = Set.of(shown[hole.start..hole.end].map(showing => showing.frame))
+  list(lacking, shot_names, "{timeline.timecode(hole.start)} {timeline.timecode(hole.end)} ")
+}
+
+// Whether the text has a line for each hole in turn, and nothing else.
+pub spec fn is_report_of_holes(
+  text: [u8],
+  found: [Ticks],
+  shown: [Showing],
+  timeline: Timeline,
+  shot_names: [Text],
+) -> Bool {
+  any lines: List<Text> {
+    lines.size == found.size
+      and (every index, hole in found {
+        is_hole_line(lines[index], hole, shown, timeline, shot_names)
+      })
+      and text == lines.join("")
+  }
+}
+
+pub fn hole_lines(
+  found: [Ticks],
+  shown: [Showing],
+  timeline: Timeline,
+  shot_names: [Text],
+) -> Text {
+  claim is_report_of_holes(result, found, shown, timeline, shot_names)
+
+  found.map(hole => hole_line(hole, shown, timeline, shot_names)).join("")
 }
