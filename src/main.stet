@@ -220,13 +220,10 @@ fn Command.answer(self, cuts: CutList) -> Answer {
   // This finds the last of the cut list's mistakes, so it comes before any rendered list is read.
   final_cut = cuts.final_clips()
   match self {
-    :list(_, options) if options.rendered is some(file) => {
-      rendered = read_rendered(file, cuts)
-      left = rendered.lacking(RenderList(final_cut, options.spare).frames)
+    :list(_, options) => {
+      var left = RenderList(final_cut, options.spare).frames
+      if options.rendered is some(file) { left = read_rendered(file, cuts).lacking(left) }
       Answer { text: report.list(left, cuts.shot_names) }
-    }
-    :list(_, options) => Answer {
-      text: report.list(RenderList(final_cut, options.spare).frames, cuts.shot_names),
     }
     :compare(_, options) if options.rendered is some(file) =>
       compare_with_strays(final_cut, options.spare, read_rendered(file, cuts), cuts.shot_names)
