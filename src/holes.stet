@@ -17,7 +17,13 @@ fn showings(clip: Clip) -> List<Showing> {
   claim are_showings_of(result, clip)
 
   frames = mapping.frames(clip)
-  cuts = Set.of(mapping.appearances(clip).map(ticks => ticks.start))
+  appearances = mapping.appearances(clip)
+  cuts = Set.of(appearances.map(ticks => ticks.start))
+  prove every tick in 0..frames.size {
+    cuts.has(tick) == any ticks in appearances { ticks.start == tick }
+  }
+
+  prove every tick in 0..frames.size { cuts.has(tick) == mapping.has_cut_at(clip, tick) }
   List.filled_by(frames.size, tick => Showing { frame: frames[tick], follows_cut: cuts.has(tick) })
 }
 

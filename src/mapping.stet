@@ -215,6 +215,11 @@ fn Segment.continues(self, previous: Segment) -> Bool {
 
 pub fn appearances(clip: Clip) -> List<Ticks> {
   claim every ticks: Ticks { result.has(ticks) == is_appearance(clip, ticks) }
+  claim every tick: Int {
+    if fills(clip, tick) {
+      has_cut_at(clip, tick) == any ticks in result { ticks.start == tick }
+    }
+  }
 
   segments = segments_of(clip)
   var found = List<Ticks>(), start: Size = 0
@@ -225,6 +230,12 @@ pub fn appearances(clip: Clip) -> List<Ticks> {
     invariant every tick in start + 1..done + 1 { not has_cut_at(clip, tick) }
     invariant every ticks: Ticks {
       found.has(ticks) == (is_appearance(clip, ticks) and ticks.end <= start)
+    }
+
+    invariant every tick in 0..start {
+      if has_cut_at(clip, tick) {
+        any ticks in found { ticks.start == tick }
+      }
     }
 
     proof cuts_fall_between_segments(clip, segments, index)

@@ -13,7 +13,13 @@ fn Run.has(self, frame: Frame) -> Bool { frame.shot == @shot and @span.has(frame
 fn Run.frames(self) -> List<Frame> {
   claim every frame: Frame { result.has(frame) == @has(frame) }
 
-  @span.numbers().map(number => Frame { shot: @shot, number })
+  numbers = @span.numbers()
+  frames = numbers.map(number => Frame { shot: @shot, number })
+  prove every frame: Frame {
+    frames.has(frame) == (frame.shot == @shot and numbers.has(frame.number))
+  }
+
+  frames
 }
 
 // A *stray* is a frame whose name is no shot's, or that's outside its shot.
@@ -163,10 +169,38 @@ pub spec fn Strays.has(self, name: Text, number: Int) -> Bool {
 pub fn RenderedList.strays(self) -> Strays {
   claim result.are_of(self)
 
+  sorted = @stray_runs.sorted_by(run => run.name[..])
   var strays = Strays {}
-  for run in @stray_runs.sorted_by(run => run.name[..]) {
+  for index, run in sorted {
+    invariant strays.names.last() == sorted[..index].last()?.name
+    invariant every later in 1..strays.names.size { strays.names[later - 1] < strays.names[later] }
+    invariant every frame in strays.frames {
+      frame.shot == stand_in(frame.shot.id)
+        and frame.shot.id < strays.names.size
+        and @has_stray(strays.names[frame.shot.id], frame.number)
+    }
+
+    invariant every done in sorted[..index] {
+      every number: Int {
+        if done.span.has(number) { strays.has(done.name, number) }
+      }
+    }
+
+    spec before = strays
     if strays.names.last() != run.name { strays.names.push(run.name) }
-    strays.frames.extend(Run { shot: stand_in(strays.names.size - 1), span: run.span }.frames())
+    shot = stand_in(strays.names.size - 1)
+    strays.frames.extend(Run { shot, span: run.span }.frames())
+    prove every name: Text, number: Int {
+      if before.has(name, number) { strays.has(name, number) }
+    }
+
+    prove every number: Int {
+      if run.span.has(number) { strays.frames.has(Frame { shot, number }) }
+    }
+
+    prove every number: Int {
+      if run.span.has(number) { strays.has(run.name, number) }
+    }
   }
 
   strays

@@ -152,7 +152,14 @@ fn hole_line(hole: Ticks, shown: [Showing], timeline: Timeline, shot_names: [Tex
   claim is_hole_line(result, hole, shown, timeline, shot_names)
 
   lacking = Set.of(shown[hole.start..hole.end].map(showing => showing.frame))
-  list(lacking, shot_names, "{timeline.timecode(hole.start)} {timeline.timecode(hole.end)} ")
+  (in_point, out_point) = (timeline.timecode(hole.start), timeline.timecode(hole.end))
+  points = "{in_point} {out_point} "
+  prove points.bytes == in_point.bytes + " " + out_point.bytes + " "
+  prove every frame: Frame {
+    lacking.has(frame) == any showing in shown[hole.start..hole.end] { showing.frame == frame }
+  }
+
+  list(lacking, shot_names, points)
 }
 
 // Whether the text has a line for each hole in turn, and nothing else.

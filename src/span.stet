@@ -17,7 +17,12 @@ pub fn Span.numbers(self) -> List<Int> {
   claim result.size == @size()
   claim every number: Int { result.has(number) == @has(number) }
 
-  List.filled_by(@size(), index => @first + index * @step)
+  numbers = List.filled_by(@size(), index => @first + index * @step)
+  prove every number: Int {
+    if @has(number) { numbers.get((number - @first) / @step) == number }
+  }
+
+  numbers
 }
 
 // Returns the part from `low` to `high`, or none if it has no number there.
