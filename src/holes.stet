@@ -2,6 +2,7 @@
 import ./clip { Clip }
 import ./mapping
 import ./playhead { Ticks }
+import ./render_list { is_on_screen, samples }
 import ./rendered_list { RenderedList }
 import ./shot { Frame }
 
@@ -15,6 +16,9 @@ spec fn are_showings_of(shown: [Showing], clip: Clip) -> Bool {
 
 fn showings(clip: Clip) -> List<Showing> {
   claim are_showings_of(result, clip)
+  claim every frame: Frame {
+    result.any(showing => showing.frame == frame) == samples(clip, frame)
+  }
 
   frames = mapping.frames(clip)
   appearances = mapping.appearances(clip)
@@ -38,6 +42,9 @@ pub spec fn is_playback(shown: [Showing], clips: [Clip]) -> Bool {
 
 pub fn playback(clips: [Clip]) -> List<Showing> {
   claim is_playback(result, clips)
+  claim every frame: Frame {
+    result.any(showing => showing.frame == frame) == is_on_screen(clips, frame)
+  }
 
   clips.map(showings).flat_map(of_clip => of_clip)
 }
@@ -60,6 +67,7 @@ pub spec fn are_holes_in(holes: [Ticks], shown: [Showing], rendered: RenderedLis
 
 pub fn find(shown: [Showing], rendered: RenderedList) -> List<Ticks> {
   claim are_holes_in(result, shown, rendered)
+  claim result.is_empty() == every showing in shown { rendered.has(showing.frame) }
 
   lacking = rendered.lacking(Set.of(shown.map(showing => showing.frame)))
   var holes = List<Ticks>()

@@ -173,6 +173,12 @@ fn list_holes(
 ) -> Answer {
   claim is_list_of_holes(result, clips, rendered, timeline, shot_names)
 
+  // **It will play.** There's no hole just when all that's on screen is rendered, so rendering the
+  // render list leaves none.
+  claim (result.exit_code == 0) == every frame: Frame {
+    if is_on_screen(clips, frame) { rendered.has(frame) }
+  }
+
   shown = holes.playback(clips)
   found = holes.find(shown, rendered)
   Answer {

@@ -27,6 +27,9 @@ data StrayRun { name: Text, span: Span }
 
 // `stray_count` counts repeats.
 pub type RenderedList { runs: List<Run>, stray_runs: List<StrayRun>, stray_count: Size }
+  claim every run in @runs {
+    run.shot.first <= run.span.first and run.span.last <= run.shot.last
+  }
 
 pub fn RenderedList.new() -> RenderedList {
   claim every frame: Frame { not result.has(frame) }
@@ -128,6 +131,9 @@ pub fn RenderedList.lacking(self, take wanted: Set<Frame>) -> Set<Frame> {
 
 pub fn RenderedList.frames(self) -> Set<Frame> {
   claim every frame: Frame { result.has(frame) == @has(frame) }
+
+  // No stray is among them, so none can be called needless.
+  claim every frame in result { frame.exists() }
 
   runs = @joined_runs()
   var frames = Set<Frame>()

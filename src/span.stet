@@ -11,6 +11,16 @@ pub fn Span.has(self, number: Int) -> Bool {
   @first <= number <= @last and (number - @first) % @step == 0
 }
 
+// The claims below share `has` with the code, so this says what it means by counting steps.
+pub proof fn a_span_has_each_step(span: Span, steps: Int, past: Int) {
+  require 0 <= past < span.step
+
+  spec number = span.first + steps * span.step + past
+  claim if 0 <= number <= 999_999_999 {
+    span.has(number) == (steps >= 0 and past == 0 and number <= span.last)
+  }
+}
+
 pub fn Span.size(self) -> Size { (@last - @first) / @step + 1 }
 
 pub fn Span.numbers(self) -> List<Int> {
