@@ -1,8 +1,8 @@
 # retime
 
-Works out which frames of each animated shot to render, after editors have sped shots up, reversed them, held them and nested the results. It maps frames with exact fractions, and shows which ones the old floating-point mapping rendered needlessly or never rendered at all.
+Works out which frames of each animated shot to render, after editors have sped shots up, reversed them, held them and nested the results. It maps frames with exact fractions, and shows which ones the old floating-point mapping rendered needlessly or never rendered at all. Given the frames that have really been rendered, it says what's left to render, and which parts of the cut won't play.
 
-The old Python module is legacy/framemap.py. The command still reads every timecode with it, but only runs its mapping to compare.
+The old Python module is legacy/framemap.py. The command still reads every timecode with it, but only runs its mapping for a `compare` with no `--rendered`.
 
 ## Running it
 
@@ -31,13 +31,66 @@ Building takes Python 3.11 or later and a C compiler. Ship the whole of out/, wh
 
 `frames` prints a line such as `30 chase 1025` for each frame of the final cut, counted from 0.
 
-The exit code is 1 if `compare` finds a difference, and 2 for an error, such as a mistake in the cut list.
+With `--rendered FILE`, `list` and `compare` work from the frames that you have, and `holes` prints what won't play. "A recut", below, shows all three.
+
+The exit code is 1 if `compare` finds a difference or `holes` finds a hole, and 2 for an error, such as a mistake in the cut list.
 
 A feature with 3,000 different speeds takes under a second, but some things cost more than their size suggests:
 
 - Time grows with the square of the holds on one clip, so 4,000 take 10 s. It grows faster still with speeds that alternate with reverses, where 800 of each take 5 s.
 - Time and memory grow with the square of the different speeds in one sequence. 6,000 of 16 digits each take 9 s and 950 MB.
 - Spare frames are counted one by one at each cut. `--spare 100000` takes 18 s for 3,000 cuts of one very long shot.
+- `compare --rendered` holds each different rendered frame in memory. 50 million take 16 s and 6 GB, so a range that covers a shot of a billion frames runs out. `list` and `holes` don't count out such a range, and 200,000 paths take any of the three under a second.
+
+## A recut
+
+The trailer has been rendered, so done.txt has its render list.
+
+    $ out/retime list examples/trailer.cut --spare 2 > done.txt
+
+In examples/recut.cut, the editor has trimmed the wave, dropped its hold and made the chase longer. `holes` says which parts won't play.
+
+    $ out/retime holes examples/recut.cut --rendered done.txt
+    01:00:01:10 01:00:01:14 chase 1073-1082x3
+
+Each line has a stretch's in and out points in the final cut, its shot, and the frames that it lacks. The out point is the first frame after the stretch. A stretch ends at a rendered frame and at every cut, at any depth, but not at a hold. `holes` needs a cut list with a rate, and takes no `--spare`.
+
+`list` prints what's left to render. Spare frames are still worked out from the whole cut.
+
+    $ out/retime list examples/recut.cut --rendered done.txt --spare 2 > todo.txt
+    $ cat todo.txt
+    chase 1073-1079x3,1082-1084
+
+Once those are rendered, add them to the list. Nothing is left, and there are no holes.
+
+    $ cat todo.txt >> done.txt
+    $ out/retime list examples/recut.cut --rendered done.txt --spare 2
+    $ out/retime holes examples/recut.cut --rendered done.txt
+
+`compare` shows what the recut no longer needs. Its fourth heading is for *strays*, which are frames whose name is no shot's, or that are outside their shot.
+
+    $ out/retime compare examples/recut.cut --rendered done.txt --spare 2
+    never rendered, on screen: 0 frames
+    never rendered, spare: 0 frames
+    rendered needlessly: 6 frames
+      chase 1071-1072
+      wave 1001-1004
+    not in any shot: 0 frames
+
+## Rendered lists
+
+| Line | Meaning |
+|-|-|
+| `chase 1001-1010,1012-1021x4` | A name and its ranges, as `list` prints them. A range may end between steps. |
+| `my show/v2/chase.1025.exr` | One frame's path, as `find renders -type f` prints it. After the last `/`, if any, comes `NAME.NUMBER.EXTENSION`. The name is one word, which may have dots, and the extension is letters and digits. |
+
+**A frame that's named counts as rendered, whatever its file holds.** The files are never opened, so one that's empty, damaged, deleted or from an older version of the shot counts too.
+
+Frame numbers run from 0 to 999,999,999, and may have leading zeros. Lines may repeat, overlap and come in any order. Indents, blank lines, comments, encoding and line ends are as in a cut list, and an empty file means that nothing is rendered.
+
+Any other line is refused, as is a downward range, a step of 0, or a list with more than 5,184,000 strays, counting repeats:
+
+    retime: "done.txt": line 3: the range 9-6 runs downward
 
 ## Cut lists
 
@@ -61,7 +114,7 @@ This is examples/trailer.cut.
 | `rate RATE` | The timecodes' rate: 23.976, 24, 25, 29.97, 30, 48, 50, 59.94 or 60. At 29.97 and 59.94, `HH:MM:SS;FF` is drop-frame. |
 | `shot NAME FIRST-LAST [at TIMECODE]` | A shot's frames, and the timecode of the first, which is 00:00:00:00 by default. |
 | `sequence NAME` | The clips below, one after another, which later clips can use like a shot. Its timecodes start at 00:00:00:00. |
-| `final` | The clips below are the final cut. |
+| `final [at TIMECODE]` | The clips below are the final cut. `holes` counts from this timecode, in its kind, and on past 23 hours. It's 00:00:00:00, non-drop, by default. |
 | `clip NAME [IN OUT] [RETIME]...` | All of a shot or a sequence, or the part from IN up to, but not including, OUT. |
 
 Retimes apply from left to right. `#` starts a comment. It's refused in a name, or right after one with no space between.
@@ -86,7 +139,7 @@ So a slip between `:` and `;` can't be noticed in a hold, or where all of a shot
 
 `Timecode.frames_after`, which measures from a shot's `at` to an in point and from there to the out point, is never given timecodes of two kinds. That the parser gives it the right timecodes, and tells their kinds from the text, is only tested.
 
-The other proofs start from the edit that the parser returns, and end at the text that's printed. They hold for any nesting of trims, speeds, reverses, holds and sequences.
+The other proofs start from the edit and the rendered list that the parsers return, and end at the text that's printed. They hold for any nesting of trims, speeds, reverses, holds and sequences.
 
 - **Every frame that the final cut samples is in the render list.**
 - **Rounding happens once.** Each frame on screen is the one that holds the exact position, after every retime.
@@ -94,23 +147,28 @@ The other proofs start from the edit that the parser returns, and end at the tex
 - **Each retime shows the right frames, for the right length of time.** A trim opens on its in point, a speed steps through its source at that rate, a reverse plays from the end, and a hold repeats the frame that it names. A line's retimes apply from left to right, and a sequence plays each of its clips in full, in order. `CutList.describes`, in src/cut_list.stet, defines all this.
 - **The list has the spare frames at each cut, and no other frame that's off screen,** for any `--spare`. There's a cut wherever one clip line gives way to another, at any depth, and a hold neither adds nor hides one. No listed frame is more than `--spare` from one that's on screen.
 - The list never has a frame that's outside its shot.
-- `list` prints ranges that hold exactly the list's frames, each after its own shot's name. A range runs upward, and holds both of its ends. `frames` prints each frame of the final cut once, in order.
+- `list` prints ranges that hold exactly the list's frames, less any that `--rendered` has, each after its own shot's name. A range runs upward, and holds both of its ends. `frames` prints each frame of the final cut once, in order.
 - `compare` prints exactly the frames that are in only one of the render list and the lists that the Python returned, each under the right heading and name. It never calls a frame that's on screen needless. Unless there's an error, it exits with 0 if the lists agree, and 1 if they don't.
+- With `--rendered`, `compare` does the same for the rendered list, and then prints exactly the strays, which make it exit with 1 too. A stray is never called needless.
+- Each number of a range that's added to a rendered list becomes a frame of the shot that it's given with, if it's inside that shot, and else a stray.
+- **A frame of the final cut is in a hole exactly when the frame that it shows isn't rendered.** `holes` prints them in playing order, each with its timecodes and just the frames that it lacks. No hole has a cut inside it, and two only meet at a cut. Unless there's an error, it exits with 0 just when every frame on screen is rendered, and else with 1.
 - Once its command line is accepted, a command that reports an error exits with 2.
-- Only `compare` runs the old mapping.
+- Only a `compare` with no `--rendered` runs the old mapping.
 
 The proofs about frames cover runs that finish without an error. They don't rule out a panic, or running out of memory or stack.
 
 ## What's only tested
 
 - Reading the command line and the cut list, including timecodes, speeds and which name goes with which shot. Generated edits are written out at every rate, with `at` and drop-frame, and have to read back the same.
+- Reading a rendered list, including which name goes with which shot, and the limit on strays. So it's only tested that `list`'s output reads back, and leaves nothing to render.
+- That holes' timecodes count from `final at`, at the list's rate and in the right kind. Counting on from there is proved.
 - That all the clips of a shot or a sequence keep to one kind of timecode. Generated edits are written with a kind for each, and have to read back the same. Then one timecode or several slip to the other kind, and any mix has to be refused at the first that disagrees.
 - That a valid cut list is accepted, that one that's too long is refused, the messages for errors, and the exit codes for a bad command line or a closed pipe.
 - That nesting has no limit. Each kind is run 300,000 deep.
-- That a shot has one line, and that each range is printed once, in the order it was found. It's proved that they're found in order, with no overlap.
+- That a shot, a stray's name or a hole has one line, and that each range is printed once, in the order it was found. It's proved that they're found in order, with no overlap, and that strays' names are found in byte order.
 - All of the Python. The old mapping is compared with a model of its rounding, on generated nested edits and on every whole percentage from 10% to 300%.
 
-All three commands also run on generated cut lists, and what they print is compared with slow models. A feature-length edit is compared with Python's own fractions.
+All four commands also run on generated cut lists and rendered lists, and what they print is compared with slow models. A feature-length edit is compared with Python's own fractions.
 
 ## What's checked at run time
 
