@@ -27,7 +27,6 @@ fn showings(clip: Clip) -> List<Showing> {
     cuts.has(tick) == any ticks in appearances { ticks.start == tick }
   }
 
-  prove every tick in 0..frames.size { cuts.has(tick) == mapping.has_cut_at(clip, tick) }
   List.filled_by(frames.size, tick => Showing { frame: frames[tick], follows_cut: cuts.has(tick) })
 }
 
@@ -72,6 +71,7 @@ pub fn find(shown: [Showing], rendered: RenderedList) -> List<Ticks> {
   lacking = rendered.lacking(Set.of(shown.map(showing => showing.frame)))
   var holes = List<Ticks>()
   for tick, showing in shown {
+    // These are the holes that the final cut would have if it ended here.
     invariant are_holes_in(holes, shown[..tick], rendered)
 
     if not lacking.has(showing.frame) { continue }

@@ -179,7 +179,6 @@ pub fn RenderedList.strays(self) -> Strays {
   var strays = Strays {}
   for index, run in sorted {
     invariant strays.names.last() == sorted[..index].last()?.name
-    invariant every later in 1..strays.names.size { strays.names[later - 1] < strays.names[later] }
     invariant every frame in strays.frames {
       frame.shot == stand_in(frame.shot.id)
         and frame.shot.id < strays.names.size

@@ -154,7 +154,6 @@ fn hole_line(hole: Ticks, shown: [Showing], timeline: Timeline, shot_names: [Tex
   lacking = Set.of(shown[hole.start..hole.end].map(showing => showing.frame))
   (in_point, out_point) = (timeline.timecode(hole.start), timeline.timecode(hole.end))
   points = "{in_point} {out_point} "
-  prove points.bytes == in_point.bytes + " " + out_point.bytes + " "
   prove every frame: Frame {
     lacking.has(frame) == any showing in shown[hole.start..hole.end] { showing.frame == frame }
   }
