@@ -21,9 +21,8 @@ import ./timeline { Timeline }
 
 // Works out which frames of each shot to render for a retimed edit.
 type Command =
-  | list(cut_list: cli.File, Options)  // print the ranges of frames to render
-  // print what the old mapping or --rendered missed or wasted
-  | compare(cut_list: cli.File, Options)
+  | list(cut_list: cli.File, Options)        // print the ranges of frames to render
+  | compare(cut_list: cli.File, Options)     // print what the old lists or --rendered miss or waste
   | frames(cut_list: cli.File)               // print what each frame of the final cut shows
   | holes(cut_list: cli.File, HolesOptions)  // print the stretches of the final cut that won't play
 
