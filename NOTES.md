@@ -1,7 +1,8 @@
 # Notes
 
 ## Open questions about the spec
-- Can the name in a path have a space, as in `out/chase copy.1025.exr`? A name is one word everywhere else, so for now that line is refused, and isn't a stray. Folders may have spaces.
+- Does a retake also take back the lines below it? The ticket doesn't say, but rule 9 would break if it did, since `list`'s output could never clear it. So it only takes back the lines above it. A range or a path below it counts as a new render, even if it's a new `find` that still sees the file that was turned down.
+- Should `retake out/chase.1028.exr` be a retake? It was already accepted as a path in the folder `retake out`, so by rule 15 it still says that the frame is rendered. So does a retake that's followed by a path with a `/`, with no `#` between.
 
 ## Rules that must always hold
 1. Every frame that the final cut samples is in the render list.
@@ -16,6 +17,9 @@
 10. A frame of the final cut is in a hole exactly when the frame that it shows isn't rendered.
 11. A stray is never called needless.
 12. `final at` only changes how holes' timecodes are written.
+13. A retake changes nothing about a frame that it doesn't name.
+14. A retake never makes `list` print a frame that isn't in the render list.
+15. Every rendered list that was accepted before there were retakes gets the same answers.
 
 ## Other rules
 - A frame of the final cut samples the instant at its start. So a clip opens on its in point, and ten frames at 200% show 0, 2, 4, 6 and 8. Reversed, they show 9, 7, 5, 3 and 1.
@@ -37,7 +41,8 @@
 - `final at` is read like any other timecode, so it needs a rate line before it, and its hours stop at 23. Its kind needn't match any shot's or sequence's.
 - Of several errors, a mistake in the cut list is reported first, then the lack of a rate for `holes`, then a rendered list that can't be read or isn't UTF-8, and then its first bad line.
 - In a rendered list, a step needs a range, so `5x2` is refused, but it may be of any size. An extension's letters and digits are ASCII.
-- A name in a rendered list can't have a control character, even a stray's. A path can't have a line break, and a `#` in it starts a comment.
+- A name in a rendered list can't have a control character, even a stray's or a retake's. The name in a path can't have a space, so `out/chase copy.1025.exr` is refused, and isn't a stray. A path can't have a line break, and a `#` in it starts a comment.
 - A byte order mark at the start of a rendered list is dropped, unless it begins a shot's name there, as `list` would print it.
 - A sequence's name is no shot's, so its frames are strays. The limit on strays counts repeats, but `compare` counts each frame once.
-- Nothing limits the rendered frames that are inside their shots. `compare` holds each in memory, so it can run out on an extreme list. README.md has figures.
+- A retake doesn't take back a stray. It names it once more, which counts toward the limit.
+- Nothing limits the rendered frames that are inside their shots. `compare` holds each in memory, even one that's taken back, so it can run out on an extreme list. README.md has figures.
