@@ -22,24 +22,52 @@ fn Run.frames(self) -> List<Frame> {
   frames
 }
 
+// Returns those of `frames` that it has.
+fn Run.among(self, frames: Set<Frame>) -> List<Frame> {
+  claim every frame: Frame { result.has(frame) == (frames.has(frame) and @has(frame)) }
+
+  // A run may be far longer than any cut, so go through whichever is smaller.
+  if @span.size() > frames.size {
+    frames.filter_map(frame => if @has(frame) { frame } else { none })
+  } else {
+    @frames().filter(frame => frames.has(frame))
+  }
+}
+
+// A line says that its frames have been rendered, or takes back their renders so far.
+pub type Kind = render | retake
+
+data Mark { kind: Kind, run: Run }
+
+// Whether the last of `marks` to name the frame is of this kind.
+spec fn ends_as(marks: [Mark], frame: Frame, kind: Kind) -> Bool {
+  any index, mark in marks {
+    mark.run.has(frame)
+      and mark.kind == kind
+      and every later in marks[index + 1..] { not later.run.has(frame) }
+  }
+}
+
 // A *stray* is a frame whose name is no shot's, or that's outside its shot.
 data StrayRun { name: Text, span: Span }
 
-// `stray_count` counts repeats.
-pub type RenderedList { runs: List<Run>, stray_runs: List<StrayRun>, stray_count: Size }
-  claim every run in @runs {
-    run.shot.first <= run.span.first and run.span.last <= run.shot.last
+// `marks` are in the order that they were added. `stray_count` counts repeats.
+pub type RenderedList { marks: List<Mark>, stray_runs: List<StrayRun>, stray_count: Size }
+  claim every mark in @marks {
+    mark.run.shot.first <= mark.run.span.first and mark.run.span.last <= mark.run.shot.last
   }
 
 pub fn RenderedList.new() -> RenderedList {
   claim every frame: Frame { not result.has(frame) }
   claim every name: Text, number: Int { not result.has_stray(name, number) }
 
-  RenderedList { runs: [], stray_runs: [], stray_count: 0 }
+  RenderedList { marks: [], stray_runs: [], stray_count: 0 }
 }
 
-pub spec fn RenderedList.has(self, frame: Frame) -> Bool {
-  any run in @runs { run.has(frame) }
+pub spec fn RenderedList.has(self, frame: Frame) -> Bool { ends_as(@marks, frame, :render) }
+
+spec fn RenderedList.ever_marks(self, frame: Frame, kind: Kind) -> Bool {
+  any mark in @marks { mark.kind == kind and mark.run.has(frame) }
 }
 
 pub spec fn RenderedList.has_stray(self, name: Text, number: Int) -> Bool {
@@ -54,16 +82,17 @@ fn RenderedList.add_strays(edit self, name: Str, part: Span?) {
 }
 
 // `named` is the shot that has this name, if there is one.
-pub fn RenderedList.add(edit self, name: Str, named: Shot?, span: Span) {
-  // Each number becomes a frame of its shot, or else a stray, and nothing else changes.
+pub fn RenderedList.add(edit self, name: Str, named: Shot?, span: Span, kind: Kind = :render) {
+  // Each number inside the shot is now rendered, or after a retake isn't, whatever came before. No
+  // other frame changes.
   claim if succeeds {
     every frame: Frame {
-      @has(frame)
-        == ((old self).has(frame)
-          or (named == frame.shot and frame.exists() and span.has(frame.number)))
+      is_named = named == frame.shot and frame.exists() and span.has(frame.number)
+      @has(frame) == if is_named { kind == :render } else { (old self).has(frame) }
     }
   }
 
+  // Each other number becomes a stray, even in a retake.
   claim if succeeds {
     every other: Text, number: Int {
       is_inside = named is some(shot) and shot.first <= number <= shot.last
@@ -76,14 +105,19 @@ pub fn RenderedList.add(edit self, name: Str, named: Shot?, span: Span) {
   shot = named else return @add_strays(name, span)
   @add_strays(name, span.between(span.first, shot.first - 1))
   @add_strays(name, span.between(shot.last + 1, span.last))
-  if span.between(shot.first, shot.last) is some(inside) { @runs.push(Run { shot, span: inside }) }
+  if span.between(shot.first, shot.last) is some(inside) {
+    @marks.push(Mark { kind, run: Run { shot, span: inside } })
+  }
 }
 
 // Joins the runs that overlap in step, so that a line costs nothing more for being repeated.
-fn RenderedList.joined_runs(self) -> List<Run> {
-  claim every frame: Frame { result.any(run => run.has(frame)) == @has(frame) }
+fn RenderedList.joined_runs(self, kind: Kind) -> List<Run> {
+  claim every frame: Frame {
+    result.any(run => run.has(frame)) == @ever_marks(frame, kind)
+  }
 
-  sorted = @runs.sorted_by(
+  var sorted = @marks.filter_map(mark => if mark.kind == kind { mark.run } else { none })
+  sorted.sort_by(
     run => (run.shot.id, run.span.step, run.span.first % run.span.step, run.span.first)
   )
 
@@ -105,13 +139,13 @@ fn RenderedList.joined_runs(self) -> List<Run> {
   runs
 }
 
-// Returns those of `wanted` that aren't rendered.
-pub fn RenderedList.lacking(self, take wanted: Set<Frame>) -> Set<Frame> {
+// Returns those of `wanted` that no line has rendered, even before a retake.
+fn RenderedList.never_rendered(self, take wanted: Set<Frame>) -> Set<Frame> {
   claim every frame: Frame {
-    result.has(frame) == ((old wanted).has(frame) and not @has(frame))
+    result.has(frame) == ((old wanted).has(frame) and not @ever_marks(frame, :render))
   }
 
-  runs = @joined_runs()
+  runs = @joined_runs(:render)
   for index, run in runs {
     invariant every frame: Frame {
       wanted.has(frame)
@@ -129,13 +163,51 @@ pub fn RenderedList.lacking(self, take wanted: Set<Frame>) -> Set<Frame> {
   wanted
 }
 
+// Returns those of `frames` that a retake names, and that aren't rendered again after it.
+fn RenderedList.taken_back(self, frames: Set<Frame>) -> Set<Frame> {
+  claim every frame: Frame {
+    result.has(frame) == (frames.has(frame) and ends_as(@marks, frame, :retake))
+  }
+
+  // The order of the lines only matters to the frames that a retake names.
+  var unsettled = Set<Frame>()
+  for run in @joined_runs(:retake) { unsettled.extend(run.among(frames)) }
+
+  // The last line to name a frame settles it, so one that's repeated later has nothing to settle.
+  var taken = Set<Frame>(), seen = Set<Run>()
+  for mark in reverse @marks {
+    if unsettled.is_empty() { break }
+    if not seen.add(mark.run) { continue }
+
+    settled = mark.run.among(unsettled)
+    for frame in settled { unsettled.swap_remove(frame) }
+    if mark.kind == :retake { taken.extend(settled) }
+  }
+
+  taken
+}
+
+// Returns those of `wanted` that aren't rendered.
+pub fn RenderedList.lacking(self, take wanted: Set<Frame>) -> Set<Frame> {
+  claim every frame: Frame {
+    result.has(frame) == ((old wanted).has(frame) and not @has(frame))
+  }
+
+  // This saves a copy of `wanted`.
+  if @marks.all(mark => mark.kind == :render) { return @never_rendered(wanted) }
+
+  missing = @never_rendered(wanted)
+  taken = @taken_back(wanted.difference(missing))
+  missing.union(taken)
+}
+
 pub fn RenderedList.frames(self) -> Set<Frame> {
   claim every frame: Frame { result.has(frame) == @has(frame) }
 
   // No stray is among them, so none can be called needless.
   claim every frame in result { frame.exists() }
 
-  runs = @joined_runs()
+  runs = @joined_runs(:render)
   var frames = Set<Frame>()
   for index, run in runs {
     invariant every frame: Frame {
@@ -145,6 +217,7 @@ pub fn RenderedList.frames(self) -> Set<Frame> {
     frames.extend(run.frames())
   }
 
+  frames.remove_all(@taken_back(frames))
   frames
 }
 
