@@ -477,6 +477,129 @@ test "a mistake in the cut list comes first, even one that takes mapping to find
   )
 }
 
+// With 2 spare frames, its render list is chase 1023-1025,1028-1043x3,1046-1048 and all of wave.
+const short_chase = """
+  rate 24
+  shot chase 1001-1120 at 01:00:00:00
+  shot wave 1001-1024
+  final at 01:00:00:00
+    clip wave
+    clip chase 01:00:01:00 01:00:02:00 speed 3
+  """
+
+test "list prints a retake's frames, until they're rendered again" with scenarios {
+  rendered = """
+    wave 1001-1024
+    chase 1001-1120
+    wave 1008-1012
+    retake wave 1010-1014,1020 # flicker
+
+    """
+  with_rendered([short_chase], rendered, () => {
+    stdout = "wave 1010-1014,1020\n"
+    expect run_command("list cut --rendered done --spare 2") == CommandResult { stdout }
+
+    write_file("done", rendered + stdout)
+    expect run_command("list cut --rendered done --spare 2") == CommandResult {}
+    expect run_command("holes cut --rendered done") == CommandResult {}
+  })
+}
+
+test "list only prints those frames of a retake that are in the render list" with scenarios {
+  rendered = """
+    wave 1001-1022
+    chase 1001-1120
+    retake chase 1020-1030
+    retake chase 1028-1035
+    retake wave 1024
+
+    """
+  with_rendered([short_chase], rendered, () => {
+    expect run_command("list cut --rendered done --spare 2")
+      == CommandResult { stdout: "chase 1023-1025,1028-1034x3\nwave 1023-1024\n" }
+  })
+}
+
+test "a retake leaves holes where its frames are on screen" with scenarios {
+  var rendered = "wave 1001-1024\n"
+  for number in 1025..=1046 by 3 { rendered.add("v1/chase.{number}.exr\n") }
+  rendered.add("retake chase 1028-1036x6\nretake wave 1024\n")
+  with_rendered([short_chase], rendered, () => {
+    stdout = """
+      01:00:00:23 01:00:01:00 wave 1024
+      01:00:01:01 01:00:01:02 chase 1028
+      01:00:01:03 01:00:01:04 chase 1034
+
+      """
+    expect run_command("holes cut --rendered done") == CommandResult { exit_code: 1, stdout }
+  })
+}
+
+test "compare calls a retake's frames never rendered, and none of them needless" with scenarios {
+  with_rendered([short_chase], "wave 1001-1024\nchase 1023-1048\nretake chase 1023-1043\n", () => {
+    stdout = """
+      never rendered, on screen: 7 frames
+        chase 1025-1043x3
+      never rendered, spare: 2 frames
+        chase 1023-1024
+      rendered needlessly: 2 frames
+        chase 1044-1045
+      not in any shot: 0 frames
+
+      """
+    expect run_command("compare cut --rendered done --spare 2")
+      == CommandResult { exit_code: 1, stdout }
+  })
+}
+
+test "compare shows a retake's misspelt name, and its frames past the shot's end" with scenarios {
+  rendered = """
+    wave 1001-1024
+    chase 1023-1025,1028-1043x3,1046-1048
+    retake chsae 1025-1026
+    retake wave 1024-1026
+
+    """
+  with_rendered([short_chase], rendered, () => {
+    stdout = """
+      never rendered, on screen: 1 frame
+        wave 1024
+      never rendered, spare: 0 frames
+      rendered needlessly: 0 frames
+      not in any shot: 4 frames
+        chsae 1025-1026
+        wave 1025-1026
+
+      """
+    expect run_command("compare cut --rendered done --spare 2")
+      == CommandResult { exit_code: 1, stdout }
+  })
+}
+
+test "a shot that's called retake can be sent back too" with scenarios {
+  lines = ["shot retake 1-10", "shot wave 1-4", "final", "clip retake", "clip wave"]
+  with_rendered(lines, "retake 1-6\nretake shots/wave.1.exr\nretake retake 2-3\n", () => {
+    expect run_command("list cut --rendered done --spare 2")
+      == CommandResult { stdout: "retake 2-3,7-10\nwave 2-4\n" }
+  })
+}
+
+test "a word after a retake is refused, and so is a space in a path's name" with scenarios {
+  or_path = "or a path that ends with NAME.NUMBER.EXTENSION"
+  with_rendered([short_chase], "wave 1001-1024\nretake wave 1010-1014 flicker\n", () => {
+    expect run_command("list cut --rendered done --spare 2") == CommandResult {
+      exit_code: 2,
+      stderr: "retime: \"done\": line 2: expected retake NAME RANGES, {or_path}\n",
+    }
+
+    write_file("done", "wave 1001-1024\nretake wave 1010\nout/chase copy.1025.exr\n")
+    expect run_command("list cut --rendered done --spare 2") == CommandResult {
+      exit_code: 2,
+      stderr: "retime: \"done\": line 3: expected NAME RANGES, {or_path}\n",
+    }
+  })
+}
+
 fn fourth_heading(strays: [(Text, List<Int>)]) -> Text {
   var text = "not in any shot: {strays.sum(((_, numbers)) => numbers.size).with_noun("frame")}\n"
   for (name, numbers) in strays {

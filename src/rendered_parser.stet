@@ -1,12 +1,12 @@
 // Reads the text of a rendered list, whose format README.md describes.
 import ./cut_list { CutList, Mistake }
 import ./line_format
-import ./rendered_list { RenderedList, TooManyStrays, max_strays }
+import ./rendered_list { Kind, RenderedList, TooManyStrays, max_strays }
 import ./shot { FrameNumber }
 import ./span { Span, Step }
 
 // What one line names.
-data Entry { name: Str, spans: List<Span> }
+data Entry { name: Str, spans: List<Span>, kind: Kind = :render }
 
 fn parse_number(digits: Str, line: Int) -> FrameNumber {
   if digits.parse_digits(10) is some(number) and FrameNumber.of(number) is some(frame) {
@@ -33,6 +33,10 @@ fn parse_range(range: Str, line: Int) -> Span {
   Span { first, last, step }
 }
 
+fn parse_ranges(ranges: Str, line: Int) -> List<Span> {
+  ranges.split(',').map(range => parse_range(range, line))
+}
+
 // Returns the name and the number's digits.
 fn split_path(path: Str) -> (Str, Str)? {
   (before, after) = path.cut_last('/')
@@ -45,15 +49,23 @@ fn split_path(path: Str) -> (Str, Str)? {
 }
 
 fn parse_entry(text: Str, line: Int) -> Entry {
-  // A path can be two words as well, but it always has a dot in its last.
-  if text.words().list() is [name, ranges] and not ranges.has('.') {
-    return Entry { name, spans: ranges.split(',').map(range => parse_range(range, line)) }
+  // A path can be two or three words as well, but it always has a dot in its last.
+  words = text.words().list()
+  if words is [name, ranges] and not ranges.has('.') {
+    return Entry { name, spans: parse_ranges(ranges, line) }
+  }
+
+  if words is ["retake", name, ranges] and not ranges.has('.') {
+    return Entry { name, spans: parse_ranges(ranges, line), kind: :retake }
   }
 
   line_format.check_has_no_break(text, line)
-  (name, digits) = split_path(text) else fail Mistake {
-    line,
-    message: "expected NAME RANGES, or a path that ends with NAME.NUMBER.EXTENSION",
+  (name, digits) = split_path(text) else {
+    form = if words is ["retake", ..] { "retake NAME RANGES" } else { "NAME RANGES" }
+    fail Mistake {
+      line,
+      message: "expected {form}, or a path that ends with NAME.NUMBER.EXTENSION",
+    }
   }
 
   number = parse_number(digits, line)
@@ -86,7 +98,7 @@ pub fn parse(contents: [u8], cuts: CutList) -> RenderedList {
     entry = parse_entry(written, line)
     line_format.check_name(entry.name, line)
     for span in entry.spans {
-      rendered.add(entry.name, shots.get(entry.name), span) catch TooManyStrays(_) {
+      rendered.add(entry.name, shots.get(entry.name), span, entry.kind) catch TooManyStrays(_) {
         limit = max_strays.with_commas()
         fail Mistake { line, message: "there are more than {limit} frames that aren't in any shot" }
       }

@@ -1,7 +1,7 @@
 import ./report
 import ./shot { Shot }
 
-const names: List<Text> = ["a", "b.v2", "x/y", "a.1.exr", "\u{feff}a"]
+const names: List<Text> = ["a", "b.v2", "x/y", "a.1.exr", "\u{feff}a", "retake"]
 
 // Returns what the text names, of shots that each have frames 0 to 20.
 fn named(text: [u8]) -> Text {
@@ -94,7 +94,47 @@ test "the line with one stray too many is refused" {
     == "3: there are more than 5,184,000 frames that aren't in any shot"
 }
 
+test "a retake takes back the ranges and paths above it, however often they're given" {
+  expect named("a 1-9\na 2-5\nout/a.3.exr\nb.v2 3\nretake a 3-7x2,9") == "a 1-2,4-8x2\nb.v2 3\n"
+  expect named("a 1-9\nretake a 2-5\nretake a 4-7\nretake a 15") == "a 1,8-9\n"
+  expect named("x/y 1\na.1.exr 1-2\nretake x/y 1\nretake a.1.exr 01") == "a.1.exr 2\n"
+  expect named("a 1-3\r\n\t retake \ta  2#see out/a.2.exr\r\n") == "a 1,3\n"
+  expect named("\u{feff}retake a 1") == ""
+}
+
+test "a line below a retake is a new render, until that's taken back too" {
+  again = each("a 2", "out/a.2.exr")
+  expect named("a 1-4\nretake a 2-3\n{again}") == "a 1-2,4\n"
+  expect named("a 1-4\nretake a 2-3\n{again}\nretake a 2-3") == "a 1,4\n"
+}
+
+test "a shot or a folder may still be called retake" {
+  expect named("retake 1-3\nretake.4.exr\nretake retake 2") == "retake 1,3-4\n"
+  folder = each("retake", "retakes", "retake shots", "retake a 1", "retake a 1-2 see out")
+  expect named("a 1\n{folder}/a.2.exr") == "a 1-2\n"
+}
+
+test "a retake with too little or too much on its line is refused" {
+  rest = each("", "a 1 flicker", "a 1, 2", "a b 1", "a 1.5", "a.1.exr", "a 1 a.1.exr", "retake a 1")
+  expect named("a 1\nretake {rest}")
+    == "2: expected retake NAME RANGES, or a path that ends with NAME.NUMBER.EXTENSION"
+  expect named("{each("Retake", "retakes")} a 1").starts_with("1: expected NAME RANGES")
+  expect named("retake a").starts_with("1: expected a frame number")
+}
+
+test "a retake's name and ranges are refused as on any other line" {
+  line = each("a 9-6", "a 1-9x0", "a 5x2", "a 1,", "a 1000000000", "b\x1b 1", "a 1 # one\ra 2")
+  expect named(line).starts_with("1: ")
+  expect named("retake {line}") == named(line)
+}
+
+test "a retake's strays count toward the same limit" {
+  expect named("a 0-5184019\nretake a 1-21") == "a 0\n"
+  expect named("a 0-5184019\nretake a 1-21\n{each("retake b 1", "retake a 21", "b 1")}")
+    == "3: there are more than 5,184,000 frames that aren't in any shot"
+}
+
 test "a list with one character changed is read or refused, with no panic" (drawn: Char) {
-  example = "a 1-10x4,12-30 # note\nmy show/b.v2.0011.exr\n"
+  example = "a 1-10x4,12-30 # note\nmy show/b.v2.0011.exr\nretake a 5-13x2\n"
   for at in 0..example.size { _ = named("{example[..at]}{drawn}{example[at + 1..]}") }
 }
