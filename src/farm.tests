@@ -15,63 +15,70 @@ type Offset = Int where 0 <= it <= 23
 type Step = Int where 1 <= it <= 4
 pub data Range { start: Offset, length: Offset, step: Step }
 pub type Ranges = List<Range> where 1 <= it.size <= 3
-pub type Job = path(Offset) | ranges(Ranges)
+pub type Job = path(Offset) | ranges(Ranges) | retake(Ranges)
 pub data Farm { jobs: List<(Name, Job)> }
+
+fn Name.with_ranges(self, ranges: Ranges) -> Text {
+  written = ranges.map(range => {
+    first = @lowest + range.start
+    "{first}-{first + range.length}x{range.step}"
+  })
+
+  "{@written} {written.join(",")}"
+}
 
 pub fn Farm.write(self) -> Text {
   var text = ""
   for (name, job) in @jobs {
     text.add(match job {
       :path(offset) => "my show/{name.written}.{(name.lowest + offset).zero_pad(4)}.exr\n"
-      :ranges(ranges) => {
-        written = ranges.map(range => {
-          first = name.lowest + range.start
-          "{first}-{first + range.length}x{range.step}"
-        })
-
-        "{name.written} {written.join(",")}\n"
-      }
+      :ranges(ranges) => "{name.with_ranges(ranges)}\n"
+      :retake(ranges) => "retake {name.with_ranges(ranges)}\n"
     })
   }
 
   text
 }
 
-// Every number that's given for this name, once each and upward.
-fn Farm.numbers(self, written: Str) -> List<Int> {
-  var numbers = Set<Int>()
+// For each number that's given for this name, whether it's rendered once all the jobs are done.
+fn Farm.numbers(self, written: Str) -> Map<Int, Bool> {
+  var is_rendered = Map<Int, Bool>()
   for (name, job) in @jobs {
     if name.written != written { continue }
     match job {
-      :path(offset) => numbers.add(name.lowest + offset)
-      :ranges(ranges) => for range in ranges {
+      :path(offset) => is_rendered[name.lowest + offset] = true
+      :ranges(ranges) | :retake(ranges) => for range in ranges {
         for along in 0..=range.length by range.step {
-          numbers.add(name.lowest + range.start + along)
+          is_rendered[name.lowest + range.start + along] = job is :ranges(_)
         }
       }
     }
   }
 
-  numbers.keys().sorted()
+  is_rendered
 }
 
-// The frames that are inside their shots.
+// The rendered frames that are inside their shots.
 pub fn Farm.frames(self, cuts: CutList) -> Set<Frame> {
   var frames = Set<Frame>()
   for shot in cuts.shots {
-    for number in @numbers(cuts.shot_names[shot.id]) {
-      if shot.first <= number <= shot.last { frames.add(Frame { shot, number }) }
+    for number, is_rendered in @numbers(cuts.shot_names[shot.id]) {
+      if is_rendered and shot.first <= number <= shot.last { frames.add(Frame { shot, number }) }
     }
   }
 
   frames
 }
 
-// The other numbers, after each name that has any, in byte order.
+// The numbers that aren't in any shot, upward, after each name that has any, in byte order.
 pub fn Farm.strays(self, cuts: CutList) -> List<(Text, List<Int>)> {
   names: List<Text> = ["Zed.v2", "close", "pan", "reel0", "wide"]
-  inside = @frames(cuts).map(frame => (cuts.shot_names[frame.shot.id], frame.number))
+  var inside = Set<(Text, Int)>()
+  for shot in cuts.shots {
+    for number in shot.first..=shot.last { inside.add((cuts.shot_names[shot.id], number)) }
+  }
+
   names
-    .map(name => (name, @numbers(name).filter(number => not inside.has((name, number)))))
+    .map(name => (name, @numbers(name).keys().sorted().filter(n => not inside.has((name, n)))))
     .filter(((_, numbers)) => not numbers.is_empty())
 }
