@@ -170,17 +170,51 @@ fn RenderedList.taken_back(self, frames: Set<Frame>) -> Set<Frame> {
   }
 
   // The order of the lines only matters to the frames that a retake names.
+  retakes = @joined_runs(:retake)
   var unsettled = Set<Frame>()
-  for run in @joined_runs(:retake) { unsettled.extend(run.among(frames)) }
+  for index, run in retakes {
+    invariant every frame: Frame {
+      unsettled.has(frame) == (frames.has(frame) and retakes[..index].any(done => done.has(frame)))
+    }
+
+    unsettled.extend(run.among(frames))
+  }
 
   // The last line to name a frame settles it, so one that's repeated later has nothing to settle.
   var taken = Set<Frame>(), seen = Set<Run>()
-  for mark in reverse @marks {
+  for index, mark in reverse @marks {
+    invariant every run in seen {
+      any done in @marks[index..] { done.run == run }
+    }
+
+    invariant every frame: Frame {
+      unsettled.has(frame)
+        == (frames.has(frame)
+          and @ever_marks(frame, :retake)
+          and every done in @marks[index..] { not done.run.has(frame) })
+    }
+
+    invariant every frame: Frame {
+      taken.has(frame) == (frames.has(frame) and ends_as(@marks[index..], frame, :retake))
+    }
+
     if unsettled.is_empty() { break }
     if not seen.add(mark.run) { continue }
 
     settled = mark.run.among(unsettled)
-    for frame in settled { unsettled.swap_remove(frame) }
+    spec before = unsettled
+    for at, frame in settled {
+      invariant every other: Frame {
+        unsettled.has(other) == (before.has(other) and not settled[..at].has(other))
+      }
+
+      unsettled.swap_remove(frame)
+    }
+
+    prove every frame: Frame {
+      unsettled.has(frame) == (before.has(frame) and not mark.run.has(frame))
+    }
+
     if mark.kind == :retake { taken.extend(settled) }
   }
 
@@ -192,6 +226,14 @@ pub fn RenderedList.lacking(self, take wanted: Set<Frame>) -> Set<Frame> {
   claim every frame: Frame {
     result.has(frame) == ((old wanted).has(frame) and not @has(frame))
   }
+
+  // **No wasted renders.** It never asks for an unwanted frame, or for one again without a retake.
+  claim every frame in result {
+    (old wanted).has(frame) and if @ever_marks(frame, :render) { @ever_marks(frame, :retake) }
+  }
+
+  // **Nothing made up.** A retake never passes for a render.
+  claim every frame in old wanted { result.has(frame) or @ever_marks(frame, :render) }
 
   // This saves a copy of `wanted`.
   if @marks.all(mark => mark.kind == :render) { return @never_rendered(wanted) }
