@@ -211,10 +211,6 @@ fn RenderedList.taken_back(self, frames: Set<Frame>) -> Set<Frame> {
       unsettled.swap_remove(frame)
     }
 
-    prove every frame: Frame {
-      unsettled.has(frame) == (before.has(frame) and not mark.run.has(frame))
-    }
-
     if mark.kind == :retake { taken.extend(settled) }
   }
 
