@@ -31,7 +31,7 @@ Building takes Python 3.11 or later and a C compiler. Ship the whole of out/, wh
 
 `frames` prints a line such as `30 chase 1025` for each frame of the final cut, counted from 0.
 
-With `--rendered FILE`, `list` and `compare` work from the frames that you have, and `holes` prints what won't play. "A recut", below, shows all three.
+With `--rendered FILE`, `list` and `compare` work from the frames that you have, and `holes` prints what won't play. "A recut", below, shows all three, and "A retake" shows how to send frames back.
 
 The exit code is 1 if `compare` finds a difference or `holes` finds a hole, and 2 for an error, such as a mistake in the cut list.
 
@@ -40,7 +40,8 @@ A feature with 3,000 different speeds takes under a second, but some things cost
 - Time grows with the square of the holds on one clip, so 4,000 take 10 s. It grows faster still with speeds that alternate with reverses, where 800 of each take 5 s.
 - Time and memory grow with the square of the different speeds in one sequence. 6,000 of 16 digits each take 9 s and 950 MB.
 - Spare frames are counted one by one at each cut. `--spare 100000` takes 18 s for 3,000 cuts of one very long shot.
-- `compare --rendered` holds each different rendered frame in memory. 50 million take 16 s and 6 GB, so a range that covers a shot of a billion frames runs out. `list` and `holes` don't count out such a range, and 200,000 paths take any of the three under a second.
+- `compare --rendered` holds each different rendered frame in memory, even one that's taken back. 50 million take 16 s and 6 GB, so a range that covers a shot of a billion frames runs out. `list` and `holes` don't count out such a range, and 200,000 paths take any of the three under a second.
+- With 2,000 retakes among those paths, it's still under a second, or up to 5 s if they're all different and each covers 100,000 frames or more. Sending back all of the longest cut takes 5 s and 1.5 GB.
 
 ## A recut
 
@@ -77,16 +78,40 @@ Once those are rendered, add them to the list. Nothing is left, and there are no
       wave 1001-1004
     not in any shot: 0 frames
 
+## A retake
+
+Part of the chase is turned down. One more line takes back its renders, so it won't play, and it's to be rendered again.
+
+    $ echo "retake chase 1028-1040,1055  # flicker" >> done.txt
+    $ out/retime holes examples/recut.cut --rendered done.txt
+    01:00:00:19 01:00:01:00 chase 1028-1040x3
+    01:00:01:04 01:00:01:05 chase 1055
+    $ out/retime list examples/recut.cut --rendered done.txt --spare 2 > todo.txt
+    $ cat todo.txt
+    chase 1028-1040x3,1055
+
+`list` only prints the frames that the cut needs. `compare` calls those never rendered, and doesn't call the others needless. Run it to catch a misspelt name, which shows as strays.
+
+**A retake only takes back the lines above it.** So add it at the end, and add the new renders below it.
+
+    $ cat todo.txt >> done.txt
+    $ out/retime list examples/recut.cut --rendered done.txt --spare 2
+
+Don't sort a list that has retakes. And a path below a retake counts as a new render, so move the files that were turned down before you add another `find`.
+
 ## Rendered lists
 
 | Line | Meaning |
 |-|-|
 | `chase 1001-1010,1012-1021x4` | A name and its ranges, as `list` prints them. A range may end between steps. |
 | `my show/v2/chase.1025.exr` | One frame's path, as `find renders -type f` prints it. After the last `/`, if any, comes `NAME.NUMBER.EXTENSION`. The name is one word, which may have dots, and the extension is letters and digits. |
+| `retake chase 1028-1040,1055` | Takes back every render of these frames on the lines above, by ranges or by paths. They needn't have been rendered. Any that aren't in a shot are strays. |
 
-**A frame that's named counts as rendered, whatever its file holds.** The files are never opened, so one that's empty, damaged, deleted or from an older version of the shot counts too.
+A retake is always three words. `retake 1-6` is for a shot called `retake`, and `retake out/chase.1028.exr` is a path in the folder `retake out`, so both say that frames are rendered.
 
-Frame numbers run from 0 to 999,999,999, and may have leading zeros. Lines may repeat, overlap and come in any order. Indents, blank lines, comments, encoding and line ends are as in a cut list, and an empty file means that nothing is rendered.
+**A frame that's named counts as rendered until a retake, whatever its file holds.** The files are never opened, so one that's empty, damaged, deleted or from an older version of the shot counts too.
+
+Frame numbers run from 0 to 999,999,999, and may have leading zeros. Lines may repeat and overlap, and their order only matters around a retake. Indents, blank lines, comments, encoding and line ends are as in a cut list, and an empty file means that nothing is rendered.
 
 Any other line is refused, as is a downward range, a step of 0, or a list with more than 5,184,000 strays, counting repeats:
 
@@ -150,7 +175,8 @@ The other proofs start from the edit and the rendered list that the parsers retu
 - `list` prints ranges that hold exactly the list's frames, less any that `--rendered` has, each after its own shot's name. A range runs upward, and holds both of its ends. `frames` prints each frame of the final cut once, in order.
 - `compare` prints exactly the frames that are in only one of the render list and the lists that the Python returned, each under the right heading and name. It never calls a frame that's on screen needless. Unless there's an error, it exits with 0 if the lists agree, and 1 if they don't.
 - With `--rendered`, `compare` does the same for the rendered list, and then prints exactly the strays, which make it exit with 1 too. A stray is never called needless.
-- Each number of a range that's added to a rendered list becomes a frame of the shot that it's given with, if it's inside that shot, and else a stray.
+- Each number of a range that's added to a rendered list becomes a rendered frame of the shot that it's given with, if it's inside that shot, and else a stray.
+- **A retake takes back just the frames that it names,** however often they were rendered, until they're rendered again. Its numbers that aren't in the shot become strays, and it changes nothing about any other frame. It never makes `list` print a frame that isn't in the render list.
 - **A frame of the final cut is in a hole exactly when the frame that it shows isn't rendered.** `holes` prints them in playing order, each with its timecodes and just the frames that it lacks. No hole has a cut inside it, and two only meet at a cut. Unless there's an error, it exits with 0 just when every frame on screen is rendered, and else with 1.
 - Once its command line is accepted, a command that reports an error exits with 2.
 - Only a `compare` with no `--rendered` runs the old mapping.
@@ -160,7 +186,7 @@ The proofs about frames cover runs that finish without an error. They don't rule
 ## What's only tested
 
 - Reading the command line and the cut list, including timecodes, speeds and which name goes with which shot. Generated edits are written out at every rate, with `at` and drop-frame, and have to read back the same.
-- Reading a rendered list, including which name goes with which shot, and the limit on strays. So it's only tested that `list`'s output reads back, and leaves nothing to render.
+- Reading a rendered list, including which name goes with which shot, which lines are retakes, that they're taken in order, and the limit on strays. So it's only tested that `list`'s output reads back, and leaves nothing to render, and that a shot or a folder called `retake` is read as it always was.
 - That holes' timecodes count from `final at`, at the list's rate and in the right kind. Counting on from there is proved.
 - That all the clips of a shot or a sequence keep to one kind of timecode. Generated edits are written with a kind for each, and have to read back the same. Then one timecode or several slip to the other kind, and any mix has to be refused at the first that disagrees.
 - That a valid cut list is accepted, that one that's too long is refused, the messages for errors, and the exit codes for a bad command line or a closed pipe.

@@ -54,3 +54,19 @@ rendered needlessly: 6 frames
   wave 1001-1004
 not in any shot: 0 frames
 END
+
+echo "retake chase 1028-1040,1055  # flicker" >> done.txt
+code=0
+"$PROGRAM" holes "$recut" --rendered done.txt > out || code=$?
+test "$code" -eq 1
+diff - out <<END
+01:00:00:19 01:00:01:00 chase 1028-1040x3
+01:00:01:04 01:00:01:05 chase 1055
+END
+
+"$PROGRAM" list "$recut" --rendered done.txt --spare 2 > todo.txt
+echo "chase 1028-1040x3,1055" | diff - todo.txt
+
+cat todo.txt >> done.txt
+"$PROGRAM" list "$recut" --rendered done.txt --spare 2 > out
+test ! -s out
