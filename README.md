@@ -41,7 +41,7 @@ A feature with 3,000 different speeds takes under a second, but some things cost
 - Time and memory grow with the square of the different speeds in one sequence. 6,000 of 16 digits each take 9 s and 950 MB.
 - Spare frames are counted one by one at each cut. `--spare 100000` takes 18 s for 3,000 cuts of one very long shot.
 - `compare --rendered` holds each different rendered frame in memory, even one that's taken back. 50 million take 16 s and 6 GB, so a range that covers a shot of a billion frames runs out. `list` and `holes` don't count out such a range, and 200,000 paths take any of the three under a second.
-- With 2,000 retakes among those paths, it's still under a second, or up to 5 s if they're all different and each covers 100,000 frames or more. Sending back all of the longest cut takes 5 s and 1.5 GB.
+- With 2,000 retakes among those paths, it's still under a second. If each has a different range of some 100,000 frames or more, it can take 2 to 5 s. Sending back all of the longest cut takes 5 s and 1.5 GB.
 
 ## A recut
 
