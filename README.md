@@ -162,26 +162,39 @@ So a slip between `:` and `;` can't be noticed in a hold, or where all of a shot
 
 ## What's proved
 
-`Timecode.frames_after`, which measures from a shot's `at` to an in point and from there to the out point, is never given timecodes of two kinds. That the parser gives it the right timecodes, and tells their kinds from the text, is only tested.
+These rules hold for any nesting of trims, speeds, reverses, holds and sequences, right through to the text that's printed. They share three limits:
 
-The other proofs start from the edit and the rendered list that the parsers return, and end at the text that's printed. They hold for any nesting of trims, speeds, reverses, holds and sequences.
+- Reading your files is only tested, including which lines are retakes and which shot a name means. The proofs start from what was read.
+- "Rendered" means that the rendered list says so, and not that there's a good file.
+- The rules about frames cover runs that finish without an error. No proof rules out a crash, or running out of memory.
+
+What's on screen:
+
+- **Rounding happens once.** Each frame of the final cut shows the shot's frame that's playing at the instant it starts, worked out exactly through every retime. Each clip of the final cut starts on a whole frame, but a clip inside a sequence needn't.
+- **Each retime shows the right frames, for the right length of time.** A trim opens on its in point, a speed steps through its source at that rate, a reverse plays from the end, and a hold repeats the frame that it names. A line's retimes apply from left to right, and a sequence plays each of its clips in full, in order.
+- **Reversing a clip twice gives exactly its original frames,** in the same order. Reversing a fast clip once may show frames that it skipped going forward.
+- `frames` prints each frame of the final cut once, in order.
+
+What to render:
 
 - **Every frame that the final cut samples is in the render list.**
-- **Rounding happens once.** Each frame on screen is the one that holds the exact position, after every retime.
-- **Reversing a clip twice gives exactly its original frames,** in the same order.
-- **Each retime shows the right frames, for the right length of time.** A trim opens on its in point, a speed steps through its source at that rate, a reverse plays from the end, and a hold repeats the frame that it names. A line's retimes apply from left to right, and a sequence plays each of its clips in full, in order. `CutList.describes`, in src/cut_list.stet, defines all this.
-- **The list has the spare frames at each cut, and no other frame that's off screen,** for any `--spare`. There's a cut wherever one clip line gives way to another, at any depth, and a hold neither adds nor hides one. No listed frame is more than `--spare` from one that's on screen.
-- The list never has a frame that's outside its shot.
-- `list` prints ranges that hold exactly the list's frames, less any that `--rendered` has, each after its own shot's name. A range runs upward, and holds both of its ends. `frames` prints each frame of the final cut once, in order.
-- `compare` prints exactly the frames that are in only one of the render list and the lists that the Python returned, each under the right heading and name. It never calls a frame that's on screen needless. Unless there's an error, it exits with 0 if the lists agree, and 1 if they don't.
-- With `--rendered`, `compare` does the same for the rendered list, and then prints exactly the strays, which make it exit with 1 too. A stray is never called needless.
-- Each number of a range that's added to a rendered list becomes a rendered frame of the shot that it's given with, if it's inside that shot, and else a stray.
-- **A retake takes back just the frames that it names,** however often they were rendered, until they're rendered again. Its numbers that aren't in the shot become strays, and it changes nothing about any other frame. It never makes `list` print a frame that isn't in the render list.
-- **A frame of the final cut is in a hole exactly when the frame that it shows isn't rendered.** `holes` prints them in playing order, each with its timecodes and just the frames that it lacks. No hole has a cut inside it, and two only meet at a cut. Unless there's an error, it exits with 0 just when every frame on screen is rendered, and else with 1.
-- Once its command line is accepted, a command that reports an error exits with 2.
-- Only a `compare` with no `--rendered` runs the old mapping.
+- **The list has the spare frames at each cut, and no other frame that's off screen,** for any `--spare`. There's a cut wherever one clip line gives way to another on screen, at any depth. A hold neither adds nor hides one.
+- No frame in the list is outside its shot, or more than `--spare` from one that's on screen.
+- `list` prints exactly the list's frames, less any that are rendered, each after its own shot's name. A range runs upward, and holds both of its ends.
 
-The proofs about frames cover runs that finish without an error. They don't rule out a panic, or running out of memory or stack.
+What's been rendered:
+
+- A range or a path marks just the frames that it names as rendered. Those that aren't in any shot become strays, as they do in a retake.
+- **A retake takes back just the frames that it names,** however often they were rendered, until a later range or path names them again. It never makes `list` print a frame that isn't in the render list.
+- **A frame of the final cut is in a hole exactly when the frame that it shows isn't rendered.** `holes` prints them in playing order, each with its timecodes and just the frames that it lacks. No hole has a cut inside it, and two only meet at a cut. It exits with 0 if every frame on screen is rendered, and else with 1.
+- `compare` prints exactly the frames in which the render list differs from the old module's lists, or from `--rendered`, each under the right heading and name. With `--rendered`, it then prints exactly the strays. It exits with 1 if it prints any frame, and else with 0.
+- `compare` never calls a frame needless if it's on screen or a stray.
+
+Also:
+
+- Where an in point is measured from a shot's `at`, or an out point from an in point, drop-frame is never set against non-drop. Picking those timecodes from the line, and telling their kinds, is only tested.
+- A command that refuses a file, or can't read it, exits with 2. So does a `compare` that reports that the old mapping failed.
+- Only a `compare` with no `--rendered` runs the old mapping.
 
 ## What's only tested
 
@@ -191,7 +204,7 @@ The proofs about frames cover runs that finish without an error. They don't rule
 - That all the clips of a shot or a sequence keep to one kind of timecode. Generated edits are written with a kind for each, and have to read back the same. Then one timecode or several slip to the other kind, and any mix has to be refused at the first that disagrees.
 - That a valid cut list is accepted, that one that's too long is refused, the messages for errors, and the exit codes for a bad command line or a closed pipe.
 - That nesting has no limit. Each kind is run 300,000 deep.
-- That a shot, a stray's name or a hole has one line, and that each range is printed once, in the order it was found. It's proved that they're found in order, with no overlap, and that strays' names are found in byte order.
+- The layout of what's printed: that a shot, a stray's name or a hole has just one line, and that names and ranges come out in order, with no range printed twice.
 - All of the Python. The old mapping is compared with a model of its rounding, on generated nested edits and on every whole percentage from 10% to 300%.
 
 All four commands also run on generated cut lists and rendered lists, and what they print is compared with slow models. A feature-length edit is compared with Python's own fractions.
