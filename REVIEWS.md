@@ -25,3 +25,28 @@ These follow a ticket, README.md, NOTES.md or a common convention, but could hur
 7. **Two edits that look alike can need different frames.** Ten frames at `speed 2` need `1-9x2`, but at `speed 2 reverse` they need `2-10x2`, so reversing a rendered clip means rendering all of it again. Three ten-frame clips at `speed 3` last 12 frames in the final cut, but 10 inside a sequence, which moves the timecodes of later holes.
 
 The gaps that earlier tickets accepted are still there. At 29.97, a clip from `00:10:00:00` that was meant as drop-frame is 18 frames off, with no warning. 3,600 holds on one clip took `list` 17 s and `compare` 33 s. `compare` took 10 s and 2.7 GB for a rendered range of 20 million frames.
+
+## 2027-01-08, second review, at 2d78c95
+
+**No bug found.** This one looked at the cut list, the Python and the shipped program.
+
+### What was tried
+
+- `compare` on 3,000 random nested edits, against separate models of both the exact mapping and the old one. It agreed every time, including the 1,264 where the two render lists differ.
+- In and out points and holes' timecodes on both sides of every minute of the day, at all nine rates and both drop-frame ones, against a clock that counts labels one by one.
+- Some 70 odd speeds, names and lines, 2,000 damaged copies of examples/trailer.cut, that file cut short at every byte, and some 20 odd command lines. None crashed.
+- The release when it's moved, linked or missing its Python, with no environment, among decoy Python modules, and 40 at once. A cut list replaced during a run.
+- A million clips, 100,000 shots, a million strays' names, 2 million ranges on one line, and 40 million frames back from Python. The slowest took 26 s.
+
+### More gaps for the owner to decide
+
+The worst come first. The seven above are still open.
+
+1. **A speed that lacks its `%` is taken as written.** In examples/trailer.cut, type `speed 200` for `speed 200%`. `list` prints `chase 1017-1033`, so most of the chase is never rendered. Once that list is rendered, `holes` exits with 0. Should a bare speed that large be refused?
+2. **`rendered needlessly` can name frames that are still wanted.** Render the trailer with `--spare 12`, and forget that option on `compare --rendered`, and it names `chase 1013-1016,1079-1082`. A cut list that's cut short can be accepted too. Without the trailer's last line, all 57 frames of its usual list for the chase and the fall are called needless. Someone who deletes by that heading would lose renders.
+3. **A shot may have a `/` in its name, but no path can name it.** With shots `chase` and `ep2/chase`, the path `renders/ep2/chase.1.exr` counts for `chase`. So `holes` misses that hole in `chase`, `list` keeps asking for `ep2/chase`, and there's no stray.
+4. **A small edit can change all the frames of another shot.** Take two shots of frames 1-10, and a sequence of `clip a speed 3` and `clip b speed 2`. It needs `b 2-10x2`, and never shows b's first frame, though NOTES.md says that a clip opens on its in point. Make `a` a frame shorter, and it needs `b 1-9x2`. This follows from not rounding inside a sequence, like 7 above.
+5. **If the old mapping's process is killed, `compare` panics and exits with 101.** NOTES.md says 2 if the old mapping fails. It prints no answer, and it took a `kill -9` from outside. No input that was tried caused it.
+6. **Two slow cases aren't in README.md's figures.**
+   - Cut a reel of 3,000 speeds into 3,000 pieces in a second sequence, each with its own speed and half of them reversed, and play that with `reverse speed 25/24`. With speeds of 16 digits, `list` takes 60 s. Written like `123.45%`, they take 2 s.
+   - The old mapping's time grows with the cut's length times its depth. A two-hour cut nested 300 deep took `compare` 15 s, and the longest cut nested 70 deep took 132 s. `list` took under a second for each.
