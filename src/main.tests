@@ -600,6 +600,25 @@ test "a word after a retake is refused, and so is a space in a path's name" with
   })
 }
 
+// Expects each command to refuse the rendered list in `done`, and to print no answer.
+fn expect_refusal(line: Int, message: Str) {
+  stderr = "retime: \"done\": line {line}: {message}\n"
+  for command in ["list", "compare", "holes"] {
+    expect run_command("{command} cut --rendered done") == CommandResult { exit_code: 2, stderr }
+  }
+}
+
+// The trailer's render list, with the usual spare frames.
+const all_of_trailer =
+  "chase 1017-1025,1028-1067x3,1070-1078\nfall 1001-1002,1004-1048x2\nwave 1001-1024\n"
+
+test "a retake that ends in a path is refused" with scenarios {
+  retake = each("retake out/chase.1028.exr", "retake chase 1028 see out/chase.1028.exr")
+  with_rendered([trailer], all_of_trailer + retake, () => {
+    expect_refusal(4, "expected retake NAME RANGES")
+  })
+}
+
 fn fourth_heading(strays: [(Text, List<Int>)]) -> Text {
   var text = "not in any shot: {strays.sum(((_, numbers)) => numbers.size).with_noun("frame")}\n"
   for (name, numbers) in strays {
