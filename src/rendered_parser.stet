@@ -49,6 +49,14 @@ fn split_path(path: Str) -> (Str, Str)? {
 }
 
 fn parse_entry(text: Str, line: Int) -> Entry {
+  // **A retake never passes for a render.** A line that starts with that word only says that frames
+  // are rendered by giving ranges for that name.
+  claim if succeeds and result.kind == :render and text.words().list() is ["retake", ..] {
+    result.name == "retake"
+      and text.words().list() is [_, ranges]
+      and parse_ranges(ranges, line) returned result.spans
+  }
+
   // A path can be two or three words as well, but it always has a dot in its last.
   words = text.words().list()
   if words is [name, ranges] and not ranges.has('.') {
