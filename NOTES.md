@@ -1,8 +1,7 @@
 # Notes
 
 ## Open questions about the spec
-- Does a retake also take back the lines below it? The ticket doesn't say, but rule 9 would break if it did, since `list`'s output could never clear it. So it only takes back the lines above it. A range or a path below it counts as a new render, even if it's a new `find` that still sees the file that was turned down.
-- Should `retake out/chase.1028.exr` be a retake? It was already accepted as a path in the folder `retake out`, so by rule 15 it still says that the frame is rendered. So does a retake that's followed by a path with a `/`, with no `#` between.
+None.
 
 ## Rules that must always hold
 1. Every frame that the final cut samples is in the render list.
@@ -19,7 +18,8 @@
 12. `final at` only changes how holes' timecodes are written.
 13. A retake changes nothing about a frame that it doesn't name.
 14. A retake never makes `list` print a frame that isn't in the render list.
-15. Every rendered list that was accepted before there were retakes gets the same answers.
+15. Every rendered list that was accepted before there were retakes gets the same answers, unless rule 16 says otherwise.
+16. A line whose first word is `retake` never says that a frame is rendered, unless it gives ranges for a shot of that name.
 
 ## Other rules
 - A frame of the final cut samples the instant at its start. So a clip opens on its in point, and ten frames at 200% show 0, 2, 4, 6 and 8. Reversed, they show 9, 7, 5, 3 and 1.

@@ -107,7 +107,7 @@ Don't sort a list that has retakes. And a path below a retake counts as a new re
 | `my show/v2/chase.1025.exr` | One frame's path, as `find renders -type f` prints it. After the last `/`, if any, comes `NAME.NUMBER.EXTENSION`. The name is one word, which may have dots, and the extension is letters and digits. |
 | `retake chase 1028-1040,1055` | Takes back every render of these frames on the lines above, by ranges or by paths. They needn't have been rendered. Any that aren't in a shot are strays. |
 
-A retake is always three words. `retake 1-6` is for a shot called `retake`, and `retake out/chase.1028.exr` is a path in the folder `retake out`, so both say that frames are rendered.
+A retake is always three words, and `retake 1-6` names renders of a shot called `retake`. A line whose first word is `retake` is never a path, so `retake out/chase.1028.exr` is refused. Write a folder such as `retake shots` as `./retake shots/`. `retake/wave.2.exr` and `retake.10.exr` are paths.
 
 **A frame that's named counts as rendered until a retake, whatever its file holds.** The files are never opened, so one that's empty, damaged, deleted or from an older version of the shot counts too.
 
@@ -199,7 +199,7 @@ Also:
 ## What's only tested
 
 - Reading the command line and the cut list, including timecodes, speeds and which name goes with which shot. Generated edits are written out at every rate, with `at` and drop-frame, and have to read back the same.
-- Reading a rendered list, including which name goes with which shot, which lines are retakes, that they're taken in order, and the limit on strays. So it's only tested that `list`'s output reads back, and leaves nothing to render, and that a shot or a folder called `retake` is read as it always was.
+- Reading a rendered list, including which name goes with which shot, which lines are retakes, that they're taken in order, and the limit on strays. So it's only tested that `list`'s output reads back, and leaves nothing to render, and that a shot or a folder may be called `retake`.
 - That holes' timecodes count from `final at`, at the list's rate and in the right kind. Counting on from there is proved.
 - That all the clips of a shot or a sequence keep to one kind of timecode. Generated edits are written with a kind for each, and have to read back the same. Then one timecode or several slip to the other kind, and any mix has to be refused at the first that disagrees.
 - That a valid cut list is accepted, that one that's too long is refused, the messages for errors, and the exit codes for a bad command line or a closed pipe.

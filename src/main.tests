@@ -578,9 +578,23 @@ test "compare shows a retake's misspelt name, and its frames past the shot's end
 
 test "a shot that's called retake can be sent back too" with scenarios {
   lines = ["shot retake 1-10", "shot wave 1-4", "final", "clip retake", "clip wave"]
-  with_rendered(lines, "retake 1-6\nretake shots/wave.1.exr\nretake retake 2-3\n", () => {
-    expect run_command("list cut --rendered done --spare 2")
-      == CommandResult { stdout: "retake 2-3,7-10\nwave 2-4\n" }
+  rendered = """
+    retake 1-6
+    ./retake shots/wave.1.exr
+    retake/wave.2.exr
+    retake.10.exr
+    retake retake 2-3 # see out/retake.2.exr
+
+    """
+  with_rendered(lines, rendered, () => {
+    expect run_command("list cut --rendered done --spare 0")
+      == CommandResult { stdout: "retake 2-3,7-9\nwave 3-4\n" }
+
+    write_file("done", "retake 1-6\nretake shots/wave.1.exr\nretake retake 2-3\n")
+    expect run_command("list cut --rendered done --spare 2") == CommandResult {
+      exit_code: 2,
+      stderr: "retime: \"done\": line 2: expected retake NAME RANGES\n",
+    }
   })
 }
 
@@ -589,7 +603,7 @@ test "a word after a retake is refused, and so is a space in a path's name" with
   with_rendered([short_chase], "wave 1001-1024\nretake wave 1010-1014 flicker\n", () => {
     expect run_command("list cut --rendered done --spare 2") == CommandResult {
       exit_code: 2,
-      stderr: "retime: \"done\": line 2: expected retake NAME RANGES, {or_path}\n",
+      stderr: "retime: \"done\": line 2: expected retake NAME RANGES\n",
     }
 
     write_file("done", "wave 1001-1024\nretake wave 1010\nout/chase copy.1025.exr\n")

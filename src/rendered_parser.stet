@@ -68,12 +68,13 @@ fn parse_entry(text: Str, line: Int) -> Entry {
   }
 
   line_format.check_has_no_break(text, line)
-  (name, digits) = split_path(text) else {
-    form = if words is ["retake", ..] { "retake NAME RANGES" } else { "NAME RANGES" }
-    fail Mistake {
-      line,
-      message: "expected {form}, or a path that ends with NAME.NUMBER.EXTENSION",
-    }
+  if words is ["retake", ..] {
+    fail Mistake { line, message: "expected retake NAME RANGES" }
+  }
+
+  (name, digits) = split_path(text) else fail Mistake {
+    line,
+    message: "expected NAME RANGES, or a path that ends with NAME.NUMBER.EXTENSION",
   }
 
   number = parse_number(digits, line)

@@ -110,14 +110,19 @@ test "a line below a retake is a new render, until that's taken back too" {
 
 test "a shot or a folder may still be called retake" {
   expect named("retake 1-3\nretake.4.exr\nretake retake 2") == "retake 1,3-4\n"
-  folder = each("retake", "retakes", "retake shots", "retake a 1", "retake a 1-2 see out")
+  folder = each("retake", "retakes", "./retake shots", "./retake a 1", "my retake shots")
   expect named("a 1\n{folder}/a.2.exr") == "a 1-2\n"
+}
+
+test "a line whose first word is retake is never a path" {
+  start = each("retake ", " retake\t", "\u{feff}retake ")
+  folder = each("", "shots", "a 1", "a 1-2 see out")
+  expect named("{start}{folder}/{each("a", "retake")}.2.exr") == "1: expected retake NAME RANGES"
 }
 
 test "a retake with too little or too much on its line is refused" {
   rest = each("", "a 1 flicker", "a 1, 2", "a b 1", "a 1.5", "a.1.exr", "a 1 a.1.exr", "retake a 1")
-  expect named("a 1\nretake {rest}")
-    == "2: expected retake NAME RANGES, or a path that ends with NAME.NUMBER.EXTENSION"
+  expect named("a 1\nretake {rest}") == "2: expected retake NAME RANGES"
   expect named("{each("Retake", "retakes")} a 1").starts_with("1: expected NAME RANGES")
   expect named("retake a").starts_with("1: expected a frame number")
 }
