@@ -633,6 +633,16 @@ test "a retake that ends in a path is refused" with scenarios {
   })
 }
 
+test "a mistyped retake is refused" with scenarios {
+  (retake, message) = each(
+    ("retake chsae 1028", "no shot is named chsae"),
+    ("retake chase 28-40", "28-40 names no frame of chase, which has 1001-1120"),
+    ("retake flashback 1-10", "no shot is named flashback"),
+    ("retake 1028-1040", "expected retake NAME RANGES, but there's no name before 1028-1040"),
+  )
+  with_rendered([trailer], all_of_trailer + retake, () => expect_refusal(4, message))
+}
+
 fn fourth_heading(strays: [(Text, List<Int>)]) -> Text {
   var text = "not in any shot: {strays.sum(((_, numbers)) => numbers.size).with_noun("frame")}\n"
   for (name, numbers) in strays {
