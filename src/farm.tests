@@ -40,6 +40,23 @@ pub fn Farm.write(self) -> Text {
   text
 }
 
+// Whether the name is a shot's, and the range has at least one of its frames.
+fn Name.has_frame_in(self, range: Range, cuts: CutList) -> Bool {
+  shot = cuts.shots[cuts.shot_names.find(@written) else return false]
+  for along in 0..=range.length by range.step {
+    if shot.first <= @lowest + range.start + along <= shot.last { return true }
+  }
+
+  false
+}
+
+// The index of the first job that has to be refused.
+pub fn Farm.first_bad_retake(self, cuts: CutList) -> Int? {
+  @jobs.find_where(
+    ((name, job)) => job is :retake(ranges) and not ranges.all(r => name.has_frame_in(r, cuts))
+  )
+}
+
 // For each number that's given for this name, whether it's rendered once all the jobs are done.
 fn Farm.numbers(self, written: Str) -> Map<Int, Bool> {
   var is_rendered = Map<Int, Bool>()

@@ -656,14 +656,24 @@ test "with a generated rendered list, each command prints what the models say" (
   plan: Plan,
   style: Style,
   drawn: u8,
-  farm: Farm,
+  generated: Farm,
 ) with scenarios {
   cuts = plan.cut_list()
   spare = Int(drawn) % 10
   watched = model.watch(cuts)
   wanted = model.frames_to_render(watched, spare)
-  rendered = farm.frames(cuts)
-  with_rendered([style.write(cuts)], farm.write(), () => {
+  with_rendered([style.write(cuts)], generated.write(), () => {
+    // Each bad retake is refused in turn, and then taken out.
+    var farm = copy generated
+    while farm.first_bad_retake(cuts) is some(index) {
+      refused = run_command("list cut --rendered done")
+      expect refused.exit_code == 2 and refused.stdout == ""
+      expect refused.stderr.starts_with("retime: \"done\": line {index + 1}: ")
+      farm.jobs.remove(index)
+      write_file("done", farm.write())
+    }
+
+    rendered = farm.frames(cuts)
     left = run_command("list cut --rendered done --spare {spare}")
     expect expanded(left) == CommandResult { stdout: in_full(cuts, wanted.difference(rendered)) }
 

@@ -2,7 +2,7 @@
 import ./cut_list { CutList, Mistake }
 import ./line_format
 import ./rendered_list { Kind, RenderedList, TooManyStrays, max_strays }
-import ./shot { FrameNumber }
+import ./shot { FrameNumber, Shot }
 import ./span { Span, Step }
 
 // What one line names.
@@ -48,6 +48,10 @@ fn split_path(path: Str) -> (Str, Str)? {
   if is_one_word and is_extension { (name, digits) } else { none }
 }
 
+spec fn has_frame_of(span: Span, shot: Shot) -> Bool {
+  any number: Int { span.has(number) and shot.first <= number <= shot.last }
+}
+
 fn parse_entry(text: Str, line: Int) -> Entry {
   // **A retake never passes for a render.** A line that starts with that word only says that frames
   // are rendered by giving ranges for that name.
@@ -90,6 +94,11 @@ fn decode(contents: [u8]) -> Str {
 }
 
 pub fn parse(contents: [u8], cuts: CutList) -> RenderedList {
+  // **No retake is lost.** Each of its ranges takes back at least one frame of a shot.
+  claim before RenderedList.add(_, _, named, span, kind) {
+    kind == :render or (named is some(shot) and has_frame_of(span, shot))
+  }
+
   shots = Map.of(cuts.shots, shot => (cuts.shot_names[shot.id], shot))
   text = decode(contents)
 

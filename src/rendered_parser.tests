@@ -1,5 +1,4 @@
 import ./report
-import ./shot { Shot }
 
 const names: List<Text> = ["a", "b.v2", "x/y", "a.1.exr", "\u{feff}a", "retake"]
 
