@@ -18,8 +18,9 @@ None.
 12. `final at` only changes how holes' timecodes are written.
 13. A retake changes nothing about a frame that it doesn't name.
 14. A retake never makes `list` print a frame that isn't in the render list.
-15. Every rendered list that was accepted before there were retakes gets the same answers, unless rule 16 says otherwise.
+15. Every rendered list that was accepted before there were retakes gets the same answers, unless rule 16 or 17 says otherwise.
 16. A line whose first word is `retake` never says that a frame is rendered, unless it gives ranges for a shot of that name.
+17. Each range of a retake names at least one frame of a shot, or the list is refused.
 
 ## Other rules
 - A frame of the final cut samples the instant at its start. So a clip opens on its in point, and ten frames at 200% show 0, 2, 4, 6 and 8. Reversed, they show 9, 7, 5, 3 and 1.
@@ -43,6 +44,6 @@ None.
 - In a rendered list, a step needs a range, so `5x2` is refused, but it may be of any size. An extension's letters and digits are ASCII.
 - A name in a rendered list can't have a control character, even a stray's or a retake's. The name in a path can't have a space, so `out/chase copy.1025.exr` is refused, and isn't a stray. A path can't have a line break, and a `#` in it starts a comment.
 - A byte order mark at the start of a rendered list is dropped, unless it begins a shot's name there, as `list` would print it.
-- A sequence's name is no shot's, so its frames are strays. The limit on strays counts repeats, but `compare` counts each frame once.
-- A retake doesn't take back a stray. It names it once more, which counts toward the limit.
+- A sequence's name is no shot's, so its frames are strays, and its retakes are refused. The limit on strays counts repeats, but `compare` counts each frame once.
+- The part of a retake's range that's outside its shot doesn't take back a stray. It names it once more, which counts toward the limit.
 - Nothing limits the rendered frames that are inside their shots. `compare` holds each in memory, even one that's taken back, so it can run out on an extreme list. README.md has figures.

@@ -90,7 +90,11 @@ Part of the chase is turned down. One more line takes back its renders, so it wo
     $ cat todo.txt
     chase 1028-1040x3,1055
 
-`list` only prints the frames that the cut needs. `compare` calls those never rendered, and doesn't call the others needless. Run it to catch a misspelt name, which shows as strays.
+`list` only prints the frames that the cut needs. `compare` calls those never rendered, and doesn't call the others needless.
+
+A retake is refused if its name isn't a shot's, or if one of its ranges has no frame of that shot. So **a shot's retakes have to go when the shot leaves the cut list,** or is renumbered away from them.
+
+    retime: "done.txt": line 4: no shot is named chsae
 
 **A retake only takes back the lines above it.** So add it at the end, and add the new renders below it.
 
@@ -105,9 +109,9 @@ Don't sort a list that has retakes. And a path below a retake counts as a new re
 |-|-|
 | `chase 1001-1010,1012-1021x4` | A name and its ranges, as `list` prints them. A range may end between steps. |
 | `my show/v2/chase.1025.exr` | One frame's path, as `find renders -type f` prints it. After the last `/`, if any, comes `NAME.NUMBER.EXTENSION`. The name is one word, which may have dots, and the extension is letters and digits. |
-| `retake chase 1028-1040,1055` | Takes back every render of these frames on the lines above, by ranges or by paths. They needn't have been rendered. Any that aren't in a shot are strays. |
+| `retake chase 1028-1040,1055` | Takes back every render of these frames on the lines above, by ranges or by paths. They needn't have been rendered. Each range has to name a frame of the shot, and the rest of it is strays. |
 
-A retake is always three words, and `retake 1-6` names renders of a shot called `retake`. A line whose first word is `retake` is never a path, so `retake out/chase.1028.exr` is refused. Write a folder such as `retake shots` as `./retake shots/`. `retake/wave.2.exr` and `retake.10.exr` are paths.
+A retake is always three words. `retake 1-6` names renders if a shot is called `retake`, and is refused otherwise. A line whose first word is `retake` is never a path, so `retake out/chase.1028.exr` is refused. Write a folder such as `retake shots` as `./retake shots/`. `retake/wave.2.exr` and `retake.10.exr` are paths.
 
 **A frame that's named counts as rendered until a retake, whatever its file holds.** The files are never opened, so one that's empty, damaged, deleted or from an older version of the shot counts too.
 

@@ -40,7 +40,9 @@ test "a hold neither ends a hole nor hides a cut" {
   expect with_pair("pair hold 00:00:00:03 for 4", "") == [(0, 3), (3, 10)]
 }
 
-test "nested edits have the holes that the model has" (plan: Plan, farm: Farm) {
+test "nested edits have the holes that the model has" (plan: Plan, generated: Farm) {
   cuts = plan.cut_list()
+  var farm = copy generated
+  while farm.first_bad_retake(cuts) is some(index) { farm.jobs.remove(index) }
   expect holes_in(cuts, farm.write()) == model.holes(model.watch(cuts), farm.frames(cuts))
 }

@@ -552,7 +552,8 @@ test "compare calls a retake's frames never rendered, and none of them needless"
   })
 }
 
-test "compare shows a retake's misspelt name, and its frames past the shot's end" with scenarios {
+test "compare refuses a retake's misspelt name, and shows its frames past the shot's end"
+    with scenarios {
   rendered = """
     wave 1001-1024
     chase 1023-1025,1028-1043x3,1046-1048
@@ -561,13 +562,15 @@ test "compare shows a retake's misspelt name, and its frames past the shot's end
 
     """
   with_rendered([short_chase], rendered, () => {
+    expect_refusal(3, "no shot is named chsae")
+
+    write_file("done", rendered.replace("retake chsae 1025-1026\n", ""))
     stdout = """
       never rendered, on screen: 1 frame
         wave 1024
       never rendered, spare: 0 frames
       rendered needlessly: 0 frames
-      not in any shot: 4 frames
-        chsae 1025-1026
+      not in any shot: 2 frames
         wave 1025-1026
 
       """
@@ -641,6 +644,21 @@ test "a mistyped retake is refused" with scenarios {
     ("retake 1028-1040", "expected retake NAME RANGES, but there's no name before 1028-1040"),
   )
   with_rendered([trailer], all_of_trailer + retake, () => expect_refusal(4, message))
+}
+
+const one_second = "rate 24\nshot chase 1001-1120\nfinal\nclip chase 00:00:01:00 00:00:02:00"
+
+test "a retake's range may be partly outside its shot, but can't step over it" with scenarios {
+  rendered = "chase 1001-1120\nretake chase 990-1001\nretake chase 1028,1000-1121x121\n"
+  with_rendered([one_second], rendered, () => {
+    expect_refusal(3, "1000-1121x121 names no frame of chase, which has 1001-1120")
+  })
+}
+
+test "a misspelt name is still a stray on a line that's no retake" with scenarios {
+  with_rendered([one_second], "chase 1001-1120\nchsae 1028\nretake 1028-1040\n", () => {
+    expect_refusal(3, "expected retake NAME RANGES, but there's no name before 1028-1040")
+  })
 }
 
 fn fourth_heading(strays: [(Text, List<Int>)]) -> Text {

@@ -52,11 +52,40 @@ spec fn has_frame_of(span: Span, shot: Shot) -> Bool {
   any number: Int { span.has(number) and shot.first <= number <= shot.last }
 }
 
-fn parse_entry(text: Str, line: Int) -> Entry {
+fn parse_retake_range(range: Str, name: Str, shot: Shot, line: Int) -> Span {
+  claim if succeeds { has_frame_of(result, shot) }
+
+  span = parse_range(range, line)
+  inside = span.between(shot.first, shot.last) else fail Mistake {
+    line,
+    message: "{range} names no frame of {name}, which has {shot.first}-{shot.last}",
+  }
+
+  prove inside.has(inside.first)
+    and span.has(inside.first)
+    and shot.first <= inside.first <= shot.last
+  span
+}
+
+fn parse_retake(name: Str, ranges: Str, shots: Map<Text, Shot>, line: Int) -> Entry {
+  claim if succeeds {
+    result.kind == :retake
+      and shots.get(result.name) is some(shot)
+      and every span in result.spans { has_frame_of(span, shot) }
+  }
+
+  line_format.check_name(name, line)
+  shot = shots.get(name) else fail Mistake { line, message: "no shot is named {name}" }
+  spans = ranges.split(',').map(range => parse_retake_range(range, name, shot, line))
+  Entry { name, spans, kind: :retake }
+}
+
+fn parse_entry(text: Str, shots: Map<Text, Shot>, line: Int) -> Entry {
   // **A retake never passes for a render.** A line that starts with that word only says that frames
-  // are rendered by giving ranges for that name.
+  // are rendered by giving ranges for a shot of that name.
   claim if succeeds and result.kind == :render and text.words().list() is ["retake", ..] {
     result.name == "retake"
+      and shots.has("retake")
       and text.words().list() is [_, ranges]
       and parse_ranges(ranges, line) returned result.spans
   }
@@ -64,11 +93,19 @@ fn parse_entry(text: Str, line: Int) -> Entry {
   // A path can be two or three words as well, but it always has a dot in its last.
   words = text.words().list()
   if words is [name, ranges] and not ranges.has('.') {
-    return Entry { name, spans: parse_ranges(ranges, line) }
+    spans = parse_ranges(ranges, line)
+    if name == "retake" and not shots.has(name) {
+      fail Mistake {
+        line,
+        message: "expected retake NAME RANGES, but there's no name before {ranges}",
+      }
+    }
+
+    return Entry { name, spans }
   }
 
   if words is ["retake", name, ranges] and not ranges.has('.') {
-    return Entry { name, spans: parse_ranges(ranges, line), kind: :retake }
+    return parse_retake(name, ranges, shots, line)
   }
 
   line_format.check_has_no_break(text, line)
@@ -113,7 +150,7 @@ pub fn parse(contents: [u8], cuts: CutList) -> RenderedList {
     written = line_format.without_comment(whole, line).trim()
     if written.is_empty() { continue }
 
-    entry = parse_entry(written, line)
+    entry = parse_entry(written, shots, line)
     line_format.check_name(entry.name, line)
     for span in entry.spans {
       rendered.add(entry.name, shots.get(entry.name), span, entry.kind) catch TooManyStrays(_) {

@@ -132,9 +132,20 @@ test "a retake's name and ranges are refused as on any other line" {
   expect named("retake {line}") == named(line)
 }
 
+test "a retake's name has to be a shot's, however many frames it gives" {
+  expect named("b 1\nretake b {each("1", "0-999999999")}") == "2: no shot is named b"
+  expect named("retake y 1") == "1: no shot is named y"
+}
+
+test "each range of a retake has to name a frame of its shot" {
+  expect named("a 0-20\nretake a 20-30,0-99x50") == "a 1-19\n"
+  range = each("21", "021-30", "21-999999999")
+  expect named("retake a 1,{range},22") == "1: {range} names no frame of a, which has 0-20"
+}
+
 test "a retake's strays count toward the same limit" {
   expect named("a 0-5184019\nretake a 1-21") == "a 0\n"
-  expect named("a 0-5184019\nretake a 1-21\n{each("retake b 1", "retake a 21", "b 1")}")
+  expect named("a 0-5184019\nretake a 1-21\n{each("retake a 20-21", "b 1")}")
     == "3: there are more than 5,184,000 frames that aren't in any shot"
 }
 
