@@ -661,6 +661,27 @@ test "a misspelt name is still a stray on a line that's no retake" with scenario
   })
 }
 
+test "a second --rendered is refused, in either order or with the same file" with scenarios {
+  stderr = "retime: --rendered was given twice (see --help)\n"
+  with_rendered([trailer], all_of_trailer, () => {
+    write_file("retakes", "retake chase 1028\n")
+    for command in ["list", "compare", "holes"] {
+      for files in ["retakes --rendered done", "done --rendered=retakes", "done --rendered done"] {
+        expect run_command("{command} cut --rendered {files}")
+          == CommandResult { exit_code: 2, stderr }
+      }
+    }
+  })
+}
+
+test "a second --spare is refused, even with the same value" with scenarios {
+  stderr = "retime: --spare was given twice (see --help)\n"
+  with_cut_list([trailer], () => {
+    expect run_command("{each("list", "compare")} --spare 8 cut {each("--spare 0", "--spare=8")}")
+      == CommandResult { exit_code: 2, stderr }
+  })
+}
+
 fn fourth_heading(strays: [(Text, List<Int>)]) -> Text {
   var text = "not in any shot: {strays.sum(((_, numbers)) => numbers.size).with_noun("frame")}\n"
   for (name, numbers) in strays {
