@@ -31,7 +31,7 @@ Building takes Python 3.11 or later and a C compiler. Ship the whole of out/, wh
 
 `frames` prints a line such as `30 chase 1025` for each frame of the final cut, counted from 0.
 
-With `--rendered FILE`, `list` and `compare` work from the frames that you have, and `holes` prints what won't play. "A recut", below, shows all three, and "A retake" shows how to send frames back.
+With `--rendered FILE`, `list` and `compare` work from the frames that you have, and `holes` prints what won't play. "A recut", below, shows all three, and "A retake" shows how to send frames back. Giving `--rendered` or `--spare` more than once is refused, even with the same value.
 
 The exit code is 1 if `compare` finds a difference or `holes` finds a hole, and 2 for an error, such as a mistake in the cut list.
 

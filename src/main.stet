@@ -290,7 +290,7 @@ fn main() -> u8 {
   claim not run returned _
     or any Command.answer(_, _) returned answer { io.printed() == answer.text.bytes }
 
-  command = cli.read<Command>("retime") catch e { return cli.report(e) }
+  command = cli.read<Command>("retime", reject_repeats: true) catch e { return cli.report(e) }
   run(command) catch e {
     match e {
       Mistake(mistake) => report_error("line {mistake.line}: {mistake.message}")
