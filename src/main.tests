@@ -682,6 +682,35 @@ test "a second --spare is refused, even with the same value" with scenarios {
   })
 }
 
+test "a speed that lacks its % is refused" with scenarios {
+  command = each("list cut", "compare cut", "frames cut", "holes cut --rendered done")
+  with_rendered([trailer.replace("200%", "200")], all_of_trailer, () => {
+    stderr = "retime: line 6: a speed of 10 or more has to be written as 200% or 200/1\n"
+    expect run_command(command) == CommandResult { exit_code: 2, stderr }
+  })
+}
+
+test "a bare speed is refused from 10 up, even in a clip that's never used" with scenarios {
+  lines = [
+    "shot a 1-100", "sequence unused", "clip a speed 9.99", "clip a speed 10", "final", "clip a",
+  ]
+  with_cut_list(lines, () => {
+    stderr = "retime: line 4: a speed of 10 or more has to be written as 10% or 10/1\n"
+    expect run_command("list cut") == CommandResult { exit_code: 2, stderr }
+  })
+}
+
+test "a percentage or a ratio may be 10 or more" with scenarios {
+  shots = "shot a 1-30\nshot b 1-30\nshot c 1-500"
+  with_cut_list(
+    [shots, "final", "clip a speed 9.5", "clip b speed 1000%", "clip c speed 200/1"],
+    () => {
+      expect run_command("list cut --spare 0")
+        == CommandResult { stdout: "a 1,10,20,29\nb 1-21x10\nc 1-401x200\n" }
+    },
+  )
+}
+
 fn fourth_heading(strays: [(Text, List<Int>)]) -> Text {
   var text = "not in any shot: {strays.sum(((_, numbers)) => numbers.size).with_noun("frame")}\n"
   for (name, numbers) in strays {
