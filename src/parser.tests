@@ -120,6 +120,26 @@ test "mistakes in clips" {
   expect complaint("final|clip a reverse speed").ends_with("for FRAMES at speed")
 }
 
+test "whichever speed loses its %, the list is refused at that line unless it's below 10" (
+  plan: Plan,
+  style: Style,
+) {
+  text = Style { ..style, notation: :percent }.write(plan.cut_list())
+  for at, byte in text.bytes {
+    if byte != '%' { continue }
+
+    (line, number) = (text[..at].count("\n") + 1, text[..at].cut_last(' ').1 else panic("no word"))
+    is_below_ten = number.find('.') == 1
+    _ = parse(text[..at] + text[at + 1..]) catch mistake {
+      expect mistake.line == line and mistake.message.ends_with(" {number}% or {number}/1")
+      expect not is_below_ten
+      continue
+    }
+
+    expect is_below_ten
+  }
+}
+
 test "a damaged list is mapped or refused, with no panic" (changes: [(u8, u8); 2]) {
   var words = example.replace("\n", " \n ").split(' ').map(word => "{word}")
   for (target, source) in changes {
