@@ -154,6 +154,12 @@ Retimes apply from left to right. `#` starts a comment. It's refused in a name, 
 | `reverse` | Plays backward. |
 | `hold TIMECODE for FRAMES` | Freezes the picture for that many extra frames. The timecode counts from the start of the clip, as retimed so far. |
 
+A speed of 10 or more needs a `%` or a `/`, even in a clip that the final cut never uses:
+
+    retime: line 7: a speed of 10 or more has to be written as 200% or 200/1
+
+A missing `%` below 10 can't be noticed, so `speed 5`, typed for `speed 5%`, plays five times as fast.
+
 ### Drop-frame and non-drop
 
 Each shot and each sequence has one kind of timecode. A shot's `at` sets it. For a shot with no `at`, and for a sequence, the first in point that's written for it sets it. Every in point and out point on that shot or sequence has to be of that kind, even in a clip that the final cut never uses, and even where both kinds would count the same frame. Otherwise the cut list is refused at the first timecode that disagrees:

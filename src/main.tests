@@ -81,7 +81,7 @@ test "compare doesn't drop a byte order mark from a name, which would name anoth
 }
 
 test "a failure of the old mapping stops compare, but not list" with scenarios {
-  with_cut_list(["shot a 1-9", "final", "clip a speed 9000000 speed 1/9000000"], () => {
+  with_cut_list(["shot a 1-9", "final", "clip a speed 9000000/1 speed 1/9000000"], () => {
     stderr = "retime: the old mapping failed: ValueError: it makes the final cut longer than 5,184,000 frames\n"
     expect run_command("compare cut") == CommandResult { exit_code: 2, stderr }
     expect run_command("list cut") == CommandResult { stdout: "a 1-9\n" }
@@ -390,7 +390,7 @@ test "compare exits with 0 if just the render list is rendered, and with 1 for a
 
 test "compare with a rendered list doesn't run the old mapping, which would fail here"
     with scenarios {
-  with_rendered(["shot a 1-9", "final", "clip a speed 9000000 speed 1/9000000"], "a 1-9", () => {
+  with_rendered(["shot a 1-9", "final", "clip a speed 9000000/1 speed 1/9000000"], "a 1-9", () => {
     expect run_command("compare cut --rendered done").exit_code == 0
   })
 }

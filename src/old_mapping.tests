@@ -17,7 +17,7 @@ test "a hold on a frame that floating point has lost stays inside the shot" {
 }
 
 test "a speed that floating point can't hold is an error" {
-  expect old_list("speed {"9".repeat(400)}") fails glue.LibraryError { .. }
+  expect old_list("speed {"9".repeat(400)}/1") fails glue.LibraryError { .. }
 }
 
 test "the old mapping rounds as its model does, at any depth" (plan: Plan, spare: u8) {

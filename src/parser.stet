@@ -90,6 +90,17 @@ fn Parser.trim(self, in_point: Timecode, out_point: Timecode, named: Named) -> T
 fn parse_speed(word: Str) -> Speed? { Speed.of(try Fraction.parse(word)) }
 fn parse_hold_length(word: Str) -> HoldLength? { HoldLength.of(try word.parse_digits(10)) }
 
+fn Parser.speed(self, word: Str) -> Speed {
+  speed = parse_speed(word) else fail @mistake("expected a speed above 0, such as 150%, 1.5 or 3/2")
+
+  // A bare number this large is most likely a percentage that has lost its %.
+  if not (word.has('%') or word.has('/') or speed.is_below(Fraction.whole(10))) {
+    fail @mistake("a speed of 10 or more has to be written as {word}% or {word}/1")
+  }
+
+  speed
+}
+
 fn Parser.retimes(self, words: [Str]) -> List<Retime> {
   var retimes = List<Retime>(), rest = words
   loop {
@@ -100,9 +111,7 @@ fn Parser.retimes(self, words: [Str]) -> List<Retime> {
         rest = rest[1..]
       }
       ["speed", word, ..] => {
-        speed =
-          parse_speed(word) else fail @mistake("expected a speed above 0, such as 150%, 1.5 or 3/2")
-        retimes.push(:speed(speed))
+        retimes.push(:speed(@speed(word)))
         rest = rest[2..]
       }
       ["hold", at, "for", word, ..] => {

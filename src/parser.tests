@@ -120,11 +120,23 @@ test "mistakes in clips" {
   expect complaint("final|clip a reverse speed").ends_with("for FRAMES at speed")
 }
 
+test "a bare speed is compared with 10 exactly, and both forms in the message are accepted" {
+  expect complaint("final|clip a speed {each("9.{"9".repeat(40)}", "0009", ".5")}") == "accepted"
+
+  bare = each("10", "010", "10.", "10.0", "12.5", "9".repeat(5_000))
+  expect complaint("final|clip a reverse speed 2 speed {bare}")
+    == "4: a speed of 10 or more has to be written as {bare}% or {bare}/1"
+  expect complaint("final|clip a speed {bare}% speed {bare}/1") == "accepted"
+}
+
 test "whichever speed loses its %, the list is refused at that line unless it's below 10" (
   plan: Plan,
   style: Style,
+  tenths: u8,
 ) {
-  text = Style { ..style, notation: :percent }.write(plan.cut_list())
+  // Generated edits seldom have a speed as slow as this one, which is on either side of 10%.
+  slow = "\nclip wide speed {1 + tenths / 10}.{tenths % 10}%"
+  text = Style { ..style, notation: :percent }.write(plan.cut_list()) + slow
   for at, byte in text.bytes {
     if byte != '%' { continue }
 

@@ -32,10 +32,10 @@ test "spare frames go outside a fast clip, and not in its gaps" {
 }
 
 test "a hold neither makes a cut nor hides one" {
-  expect with_two_spare("a speed 20 hold 00:00:00:01 for 5") == "a 0-60x20\n"
+  expect with_two_spare("a speed 20/1 hold 00:00:00:01 for 5") == "a 0-60x20\n"
   expect with_two_spare("pair hold 00:00:00:10 for 5") == "a 8-21,48-60\n"
 }
 
 test "a clip that's never sampled gets no frames" {
-  expect with_two_spare("pair speed 20") == "a 8-12\n"
+  expect with_two_spare("pair speed 20/1") == "a 8-12\n"
 }

@@ -77,7 +77,8 @@ pub fn Style.timeline(self) -> Timeline {
 // What the text of this edit should read back as.
 pub fn Style.timed(self, cuts: CutList) -> CutList { CutList { ..cuts, timeline: @timeline() } }
 
-// A speed that has no short decimal is written as a ratio, whatever the notation.
+// A speed that has no short decimal is written as a ratio, whatever the notation. So is one that's
+// too large to be a bare decimal.
 fn Style.speed(self, speed: Fraction) -> Text {
   top = speed.numerator.to_int() else panic("too large")
   bottom = speed.denominator.to_int() else panic("too large")
@@ -85,8 +86,8 @@ fn Style.speed(self, speed: Fraction) -> Text {
 
   digits = top * 10_000 / bottom
   match @notation {
-    :ratio => "{top}/{bottom}"
-    :decimal => "{digits / 10_000}.{(digits % 10_000).zero_pad(4)}"
+    :decimal if top < 10 * bottom => "{digits / 10_000}.{(digits % 10_000).zero_pad(4)}"
+    :ratio | :decimal => "{top}/{bottom}"
     :percent => "{digits / 100}.{(digits % 100).zero_pad(2)}%"
   }
 }

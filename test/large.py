@@ -40,7 +40,7 @@ def check_longest():
         "never rendered, on screen: 2,591,999 frames\n  a 2-5183998x2\n"
         "never rendered, spare: 0 frames\nrendered needlessly: 0 frames\n",
     )
-    assert run("list", [*lines, "clip a speed 5184000"]) == (2, "")
+    assert run("list", [*lines, "clip a speed 5184000/1"]) == (2, "")
 
 
 def check_many_reverses():
