@@ -711,6 +711,47 @@ test "a percentage or a ratio may be 10 or more" with scenarios {
   )
 }
 
+test "one shot's files don't count for another whose name ends theirs" with scenarios {
+  lines = [
+    "rate 24", "shot chase 1-2", "shot ep2/chase 1-2", "final", "clip chase", "clip ep2/chase",
+  ]
+  with_rendered(lines, "renders/ep2/chase.1.exr\nrenders/ep2/chase.2.exr\n", () => {
+    expect run_command("list cut --rendered done") == CommandResult { stdout: "chase 1-2\n" }
+    expect run_command("holes cut --rendered done")
+      == CommandResult { exit_code: 1, stdout: "00:00:00:00 00:00:00:02 chase 1-2\n" }
+  })
+}
+
+test "a path whose shot lacks the frame is a stray under that shot's name" with scenarios {
+  lines = ["shot chase 1-6", "shot ep2/chase 1-4", "final", "clip chase", "clip ep2/chase"]
+  rendered = """
+    renders/ep2/chase.1.exr
+    ep2/chase.2.exr
+    ep2/chase.4.exr
+    renders/ep2/chase.6.exr
+    step2/chase.3.exr
+    ep2/v1/chase.4.exr
+    ep2/fall.1.exr
+    retake ep2/chase 4-5
+
+    """
+  with_rendered(lines, rendered, () => {
+    stdout = """
+      never rendered, on screen: 6 frames
+        chase 1-2,5-6
+        ep2/chase 3-4
+      never rendered, spare: 0 frames
+      rendered needlessly: 0 frames
+      not in any shot: 3 frames
+        ep2/chase 5-6
+        fall 1
+
+      """
+    expect run_command("compare cut --rendered done --spare 0")
+      == CommandResult { exit_code: 1, stdout }
+  })
+}
+
 fn fourth_heading(strays: [(Text, List<Int>)]) -> Text {
   var text = "not in any shot: {strays.sum(((_, numbers)) => numbers.size).with_noun("frame")}\n"
   for (name, numbers) in strays {
