@@ -27,6 +27,48 @@ test "a path names one frame, whatever its folders are called" {
   expect named("x/y.3.exr\na.1.exr.4.exr") == "a.1.exr 4\n"
 }
 
+// What may come between two slashes. With so few, one name often ends another.
+table Part | written: Str {
+  plain    | "a"
+  longer   | "ba"
+  dotted   | "a.1"
+  empty    | ""
+}
+
+type Parts = List<Part> where 1 <= it.size <= 3
+
+fn joined(parts: [Part]) -> Text { parts.map(part => part.written).join("/") }
+
+// Returns the frames that a text names, and then its strays, where each shot has only frame 1.
+fn frames_and_strays(text: Str, shot_names: List<Text>) -> (Text, Text)? {
+  shots = List.filled_by(shot_names.size, id => Shot { id, first: 1, last: 1 })
+  rendered = parse(text, CutList { shots, shot_names }) catch _ { return none }
+  strays = rendered.strays()
+  (report.list(rendered.frames(), shot_names), report.list(strays.frames, strays.names))
+}
+
+test "a path counts for just the longest name that ends it, in any order of shots" (
+  drawn: List<Parts>,
+  folder: Parts,
+) {
+  declared = Set.of(drawn.map(parts => joined(parts)).filter(name => name != "")).keys()
+  paths: List<List<Part>> = drawn.flat_map(parts => [copy parts[..], folder[..] + parts[..]])
+  for path in paths + [copy folder[..]] {
+    longest_first = List.filled_by(path.size, start => joined(path[start..]))
+    last = joined(path.last_items(1))
+    expected: (Text, Text)? = match longest_first.first_where(name => declared.has(name)) {
+      some(name) => ("{name} 1\n", "{name} 2\n")
+      none if last == "" => none
+      none => ("", "{last} 1-2\n")
+    }
+
+    text = "{joined(path)}.1.exr\n{joined(path)}.2.exr"
+    for order in [declared, declared.reversed()] {
+      expect frames_and_strays(text, order) == expected
+    }
+  }
+}
+
 test "indents, blank lines, comments and line ends are as in a cut list" {
   expect named(each("", "\n", "\u{feff}", " # nothing yet")) == ""
   expect named("\u{feff}# done\r\n\r\n\t a \t1-2#two\r\n  out/a.3.exr  # one\r\n") == "a 1-3\n"
