@@ -18,9 +18,10 @@ None.
 12. `final at` only changes how holes' timecodes are written.
 13. A retake changes nothing about a frame that it doesn't name.
 14. A retake never makes `list` print a frame that isn't in the render list.
-15. Every rendered list that was accepted before there were retakes gets the same answers, unless rule 16 or 17 says otherwise.
+15. Every rendered list that was accepted before there were retakes gets the same answers, unless rule 16, 17 or 18 says otherwise.
 16. A line whose first word is `retake` never says that a frame is rendered, unless it gives ranges for a shot of that name.
 17. Each range of a retake names at least one frame of a shot, or the list is refused.
+18. A path counts for one shot at most, the one with the longest name that fits, whatever order the shots are declared in.
 
 ## Other rules
 - A frame of the final cut samples the instant at its start. So a clip opens on its in point, and ten frames at 200% show 0, 2, 4, 6 and 8. Reversed, they show 9, 7, 5, 3 and 1.

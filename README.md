@@ -108,8 +108,10 @@ Don't sort a list that has retakes. And a path below a retake counts as a new re
 | Line | Meaning |
 |-|-|
 | `chase 1001-1010,1012-1021x4` | A name and its ranges, as `list` prints them. A range may end between steps. |
-| `my show/v2/chase.1025.exr` | One frame's path, as `find renders -type f` prints it. After the last `/`, if any, comes `NAME.NUMBER.EXTENSION`. The name is one word, which may have dots, and the extension is letters and digits. |
+| `my show/v2/chase.1025.exr` | One frame's path, as `find renders -type f` prints it. It ends with `NAME.NUMBER.EXTENSION`. The name is one word, which may have dots and slashes, and the extension is letters and digits. |
 | `retake chase 1028-1040,1055` | Takes back every render of these frames on the lines above, by ranges or by paths. They needn't have been rendered. Each range has to name a frame of the shot, and the rest of it is strays. |
+
+A path belongs to the shot with the longest name that comes right before `.NUMBER.EXTENSION`, and that begins at the path's start or just after a `/`. So with shots `chase` and `ep2/chase`, `renders/ep2/chase.1.exr` counts for `ep2/chase` alone, while `step2/chase.1.exr` and `ep2/v1/chase.1.exr` count for `chase`. If that shot lacks the frame, it's a stray under that shot's name. If no shot fits, it's a stray under the name after the last `/`.
 
 A retake is always three words. `retake 1-6` names renders if a shot is called `retake`, and is refused otherwise. A line whose first word is `retake` is never a path, so `retake out/chase.1028.exr` is refused. Write a folder such as `retake shots` as `./retake shots/`. `retake/wave.2.exr` and `retake.10.exr` are paths.
 

@@ -3,6 +3,7 @@ import ./cut_list { CutList, Mistake }
 import ./line_format
 import ./rendered_list { Kind, RenderedList, TooManyStrays, max_strays }
 import ./shot { FrameNumber, Shot }
+import ./shot_index { ShotIndex }
 import ./span { Span, Step }
 
 // What one line names.
@@ -38,10 +39,14 @@ fn parse_ranges(ranges: Str, line: Int) -> List<Span> {
 }
 
 // Returns the name and the number's digits.
-fn split_path(path: Str) -> (Str, Str)? {
-  (before, after) = path.cut_last('/')
-  (stem, some(extension)) = (after else before).cut_last('.') else return none
-  (name, some(digits)) = stem.cut_last('.') else return none
+fn split_path(path: Str, shots: ShotIndex) -> (Str, Str)? {
+  from path
+
+  (numbered, some(extension)) = path.cut_last('.') else return none
+  (stem, some(digits)) = numbered.cut_last('.') else return none
+  if digits.has('/') { return none }
+
+  name = shots.owner_of(stem) else stem.cut_last('/').1 else stem
   is_one_word = name.words().first() == name
   is_extension =
     not extension.is_empty() and extension.bytes.all(c => c.is_letter() or c.is_digit())
@@ -67,25 +72,25 @@ fn parse_retake_range(range: Str, name: Str, shot: Shot, line: Int) -> Span {
   span
 }
 
-fn parse_retake(name: Str, ranges: Str, shots: Map<Text, Shot>, line: Int) -> Entry {
+fn parse_retake(name: Str, ranges: Str, shots: ShotIndex, line: Int) -> Entry {
   claim if succeeds {
     result.kind == :retake
-      and shots.get(result.name) is some(shot)
+      and shots.by_name.get(result.name) is some(shot)
       and every span in result.spans { has_frame_of(span, shot) }
   }
 
   line_format.check_name(name, line)
-  shot = shots.get(name) else fail Mistake { line, message: "no shot is named {name}" }
+  shot = shots.by_name.get(name) else fail Mistake { line, message: "no shot is named {name}" }
   spans = ranges.split(',').map(range => parse_retake_range(range, name, shot, line))
   Entry { name, spans, kind: :retake }
 }
 
-fn parse_entry(text: Str, shots: Map<Text, Shot>, line: Int) -> Entry {
+fn parse_entry(text: Str, shots: ShotIndex, line: Int) -> Entry {
   // **A retake never passes for a render.** A line that starts with that word only says that frames
   // are rendered by giving ranges for a shot of that name.
   claim if succeeds and result.kind == :render and text.words().list() is ["retake", ..] {
     result.name == "retake"
-      and shots.has("retake")
+      and shots.by_name.has("retake")
       and text.words().list() is [_, ranges]
       and parse_ranges(ranges, line) returned result.spans
   }
@@ -94,7 +99,7 @@ fn parse_entry(text: Str, shots: Map<Text, Shot>, line: Int) -> Entry {
   words = text.words().list()
   if words is [name, ranges] and not ranges.has('.') {
     spans = parse_ranges(ranges, line)
-    if name == "retake" and not shots.has(name) {
+    if name == "retake" and not shots.by_name.has(name) {
       fail Mistake {
         line,
         message: "expected retake NAME RANGES, but there's no name before {ranges}",
@@ -113,7 +118,7 @@ fn parse_entry(text: Str, shots: Map<Text, Shot>, line: Int) -> Entry {
     fail Mistake { line, message: "expected retake NAME RANGES" }
   }
 
-  (name, digits) = split_path(text) else fail Mistake {
+  (name, digits) = split_path(text, shots) else fail Mistake {
     line,
     message: "expected NAME RANGES, or a path that ends with NAME.NUMBER.EXTENSION",
   }
@@ -136,12 +141,12 @@ pub fn parse(contents: [u8], cuts: CutList) -> RenderedList {
     kind == :render or (named is some(shot) and has_frame_of(span, shot))
   }
 
-  shots = Map.of(cuts.shots, shot => (cuts.shot_names[shot.id], shot))
+  shots = ShotIndex(cuts)
   text = decode(contents)
 
   // `list` may print a name that starts with a byte order mark. An indent keeps that from being
   // dropped, so that the name reads back.
-  starts_with_name = text.words().first() is some(word) and shots.has(word)
+  starts_with_name = text.words().first() is some(word) and shots.by_name.has(word)
   unmarked: Text = if starts_with_name { " {text}" } else { text.trim_prefix("\u{feff}") }
 
   var rendered = RenderedList()
@@ -152,8 +157,9 @@ pub fn parse(contents: [u8], cuts: CutList) -> RenderedList {
 
     entry = parse_entry(written, shots, line)
     line_format.check_name(entry.name, line)
+    shot = shots.by_name.get(entry.name)
     for span in entry.spans {
-      rendered.add(entry.name, shots.get(entry.name), span, entry.kind) catch TooManyStrays(_) {
+      rendered.add(entry.name, shot, span, entry.kind) catch TooManyStrays(_) {
         limit = max_strays.with_commas()
         fail Mistake { line, message: "there are more than {limit} frames that aren't in any shot" }
       }

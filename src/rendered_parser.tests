@@ -24,7 +24,7 @@ test "ranges may end between steps, repeat, overlap and come in any order" {
 test "a path names one frame, whatever its folders are called" {
   folder = each("", "/", "my show/v2/", "a 1-9/", "a.5.exr/", "my  long show.v2/")
   expect named("{folder}b.v2.0011.{each("exr", "JP2", "7")}") == "b.v2 11\n"
-  expect named("x/y.3.exr\na.1.exr.4.exr") == "a.1.exr 4\n"
+  expect named("x/y.3.exr\na.1.exr.4.exr") == "x/y 3\na.1.exr 4\n"
 }
 
 // What may come between two slashes. With so few, one name often ends another.
@@ -98,6 +98,8 @@ test "a line of neither form is refused" {
     "a.1.ex_r",
     "a.1.éxr",
     "a.1.exr/",
+    "a.1/b.exr",
+    "a.1.exr/b",
     "out/a copy.1.exr",
     "out/ a.1.exr",
     "take#2/a.1.exr",
