@@ -45,6 +45,21 @@ def check_many_paths():
     assert monotonic() - started < 15
 
 
+def check_many_slashes():
+    """200,000 deep paths for 2,000 shots whose names end one another, and two of a million folders."""
+    names = ["e/" * depth + f"s{shot}" for shot in range(100) for depth in range(20)]
+    deepest = "e/" * 1_000_000 + "s0"
+    lines = [f"shot {name} 1-101" for name in [*names, deepest]]
+    lines += ["final", *(f"clip {name}" for name in names)]
+    paths = [f"my show/{'v/' * 20}{name}.{n}.exr" for name in names for n in range(1, 101)]
+    paths += [f"e/{deepest}.1.exr", f"{deepest[2:]}.101.exr"]
+
+    started = monotonic()
+    assert run("list", lines, paths) == (0, "".join(f"{n} 101\n" for n in names if n != names[19]))
+    assert run("compare", lines, paths)[1].endswith(f" {deepest} 1\nnot in any shot: 0 frames\n")
+    assert monotonic() - started < 15
+
+
 def check_many_retakes():
     """200,000 paths of one shot in no order, with 2,000 retakes among them, short and long."""
     frames = 200_000
@@ -107,6 +122,7 @@ def check_longest_rendered():
 
 
 check_many_paths()
+check_many_slashes()
 check_many_retakes()
 check_repeats_around_retakes()
 check_longest_rendered()
