@@ -1,7 +1,8 @@
 # Notes
 
 ## Open questions about the spec
-None.
+- Should a first word that only looks like `retake` be refused too? The ticket keeps the answers for all that it doesn't name. So `Retake out/chase.1028.exr` is still a path that says the frame is rendered, and so is that line with a byte order mark before `retake`, anywhere but at the file's start.
+- Should the files of a shot that has left the cut list count for another? By rule 18, once `ep2/chase` is no longer declared, `renders/ep2/chase.1.exr` counts for `chase`. README.md says to keep its `shot` line.
 
 ## Rules that must always hold
 1. Every frame that the final cut samples is in the render list.

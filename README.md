@@ -111,7 +111,7 @@ Don't sort a list that has retakes. And a path below a retake counts as a new re
 | `my show/v2/chase.1025.exr` | One frame's path, as `find renders -type f` prints it. It ends with `NAME.NUMBER.EXTENSION`. The name is one word, which may have dots and slashes, and the extension is letters and digits. |
 | `retake chase 1028-1040,1055` | Takes back every render of these frames on the lines above, by ranges or by paths. They needn't have been rendered. Each range has to name a frame of the shot, and the rest of it is strays. |
 
-A path belongs to the shot with the longest name that comes right before `.NUMBER.EXTENSION`, and that begins at the path's start or just after a `/`. So with shots `chase` and `ep2/chase`, `renders/ep2/chase.1.exr` counts for `ep2/chase` alone, while `step2/chase.1.exr` and `ep2/v1/chase.1.exr` count for `chase`. If that shot lacks the frame, it's a stray under that shot's name. If no shot fits, it's a stray under the name after the last `/`.
+A path belongs to the shot with the longest name that comes right before `.NUMBER.EXTENSION`, and that begins at the path's start or just after a `/`. So with shots `chase` and `ep2/chase`, `renders/ep2/chase.1.exr` counts for `ep2/chase` alone, while `step2/chase.1.exr` and `ep2/v1/chase.1.exr` count for `chase`. If that shot lacks the frame, it's a stray under that shot's name. If no shot fits, it's a stray under the name after the last `/`. Only declared shots compete, so while the list has paths of `ep2/chase`, keep its `shot` line, or they'll count for `chase`.
 
 A retake is always three words. `retake 1-6` names renders if a shot is called `retake`, and is refused otherwise. A line whose first word is `retake` is never a path, so `retake out/chase.1028.exr` is refused. Write a folder such as `retake shots` as `./retake shots/`. `retake/wave.2.exr` and `retake.10.exr` are paths.
 
@@ -176,7 +176,7 @@ So a slip between `:` and `;` can't be noticed in a hold, or where all of a shot
 
 These rules hold for any nesting of trims, speeds, reverses, holds and sequences, right through to the text that's printed. They share three limits:
 
-- Reading your files is only tested, including which lines are retakes and which shot a name means. The proofs start from what was read.
+- Reading your files is only tested, apart from the three rules under "Reading a rendered list". The other proofs start from what was read.
 - "Rendered" means that the rendered list says so, and not that there's a good file.
 - The rules about frames cover runs that finish without an error. No proof rules out a crash, or running out of memory.
 
@@ -196,11 +196,17 @@ What to render:
 
 What's been rendered:
 
-- A range or a path marks just the frames that it names as rendered. Those that aren't in any shot become strays, as they do in a retake.
+- A range or a path marks just the frames that it names as rendered. Those that aren't in any shot become strays, as does the part of a retake that's outside its shot.
 - **A retake takes back just the frames that it names,** however often they were rendered, until a later range or path names them again. It never makes `list` print a frame that isn't in the render list.
 - **A frame of the final cut is in a hole exactly when the frame that it shows isn't rendered.** `holes` prints them in playing order, each with its timecodes and just the frames that it lacks. No hole has a cut inside it, and two only meet at a cut. It exits with 0 if every frame on screen is rendered, and else with 1.
 - `compare` prints exactly the frames in which the render list differs from the old module's lists, or from `--rendered`, each under the right heading and name. With `--rendered`, it then prints exactly the strays. It exits with 1 if it prints any frame, and else with 0.
 - `compare` never calls a frame needless if it's on screen or a stray.
+
+Reading a rendered list:
+
+- **A line whose first word is `retake` is never read as a render,** unless its only other word is ranges, and a shot is called `retake`. Splitting the file into lines, and acting on each as it was read, is only tested.
+- **In a list that's accepted, each range of a retake names at least one frame of a shot.** That a good retake is accepted is only tested.
+- Of the shots' names that come right before a path's number, and begin at its start or just after a `/`, the longest is found, whatever their order. Finding the number, and counting the path for that shot alone, is only tested.
 
 Also:
 
@@ -210,8 +216,8 @@ Also:
 
 ## What's only tested
 
-- Reading the command line and the cut list, including timecodes, speeds and which name goes with which shot. Generated edits are written out at every rate, with `at` and drop-frame, and have to read back the same.
-- Reading a rendered list, including which name goes with which shot, which lines are retakes, that they're taken in order, and the limit on strays. So it's only tested that `list`'s output reads back, and leaves nothing to render, and that a shot or a folder may be called `retake`.
+- Reading the command line and the cut list, including repeated options, timecodes, speeds and which name goes with which shot. Generated edits are written out at every rate, with `at` and drop-frame, and have to read back the same. Then each speed loses its `%`, and has to be refused just if it's 10 or more.
+- The rest of reading a rendered list, including which name goes with which shot, that the lines are taken in order, and the limit on strays. Generated paths are tried on shots whose names end one another. It's only tested that `list`'s output reads back, and leaves nothing to render, and that a shot or a folder may be called `retake`.
 - That holes' timecodes count from `final at`, at the list's rate and in the right kind. Counting on from there is proved.
 - That all the clips of a shot or a sequence keep to one kind of timecode. Generated edits are written with a kind for each, and have to read back the same. Then one timecode or several slip to the other kind, and any mix has to be refused at the first that disagrees.
 - That a valid cut list is accepted, that one that's too long is refused, the messages for errors, and the exit codes for a bad command line or a closed pipe.
