@@ -120,9 +120,12 @@ fn Event.clip(self, shots: [Shot], sequences: [Clip]) -> Clip {
   if @trim is some(trim) { clip = apply_trim(clip, trim, @line) }
   spec var steps: List<Clip> = [clip]
   for count, retime in @retimes {
-    // The steps so far start from the trimmed source, and each is a retime of the one before.
     invariant steps.size == count + 1 and steps[count] == clip
+
+    // The steps so far start from the trimmed source.
     invariant @starts_with(steps[0], shots, sequences)
+
+    // Each is a retime of the one before.
     invariant every done in 0..count { @retimes[done].gives(steps[done + 1], steps[done]) }
 
     clip = apply_retime(clip, retime, @line)
