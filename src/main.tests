@@ -807,3 +807,96 @@ test "with a generated rendered list, each command prints what the models say" (
     expect run_command("list cut --rendered done --spare {spare}") == CommandResult {}
   })
 }
+
+test "the old mapping rounds between a sequence's speed and its clip's" with scenarios {
+  with_cut_list(
+    ["shot a 1-12", "sequence s", "clip a speed 2", "final", "clip s speed 1.5"],
+    () => {
+      stdout = """
+        never rendered, on screen: 1 frame
+          a 4
+        never rendered, spare: 1 frame
+          a 11
+        rendered needlessly: 2 frames
+          a 3,9
+
+        """
+      expect run_command("compare cut --spare 1") == CommandResult { exit_code: 1, stdout }
+    },
+  )
+}
+
+test "a clip inside a sequence may not show its first frame" with scenarios {
+  lines = [
+    "shot a 1-10",
+    "shot b 1-10",
+    "sequence s",
+    "clip a speed 3",
+    "clip b speed 2",
+    "sequence back",
+    "clip s reverse",
+    "final",
+    each("clip s", "clip back reverse"),
+  ]
+  with_cut_list(lines, () => {
+    stdout = "0 a 1\n1 a 4\n2 a 7\n3 a 10\n4 b 2\n5 b 4\n6 b 6\n7 b 8\n8 b 10\n"
+    expect run_command("frames cut") == CommandResult { stdout }
+  })
+}
+
+test "a path counts with any extension, and after a word that only looks like retake"
+    with scenarios {
+  rendered = """
+    Retake out/chase.1.exr
+    \u{feff}retake out/chase.2.exr
+    renders/ep2/chase.3.exr
+    out/chase.4.log
+    Retake 5
+
+    """
+  with_rendered(["shot chase 1-8", "final", "clip chase"], rendered, () => {
+    stdout = """
+      never rendered, on screen: 4 frames
+        chase 5-8
+      never rendered, spare: 0 frames
+      rendered needlessly: 0 frames
+      not in any shot: 1 frame
+        Retake 5
+
+      """
+    expect run_command("compare cut --rendered done") == CommandResult { exit_code: 1, stdout }
+  })
+}
+
+test "a byte order mark that starts a rendered list is kept if it begins a shot's name"
+    with scenarios {
+  lines = ["shot a 1-3", "shot \u{feff}a 1-3", "final", "clip a", "clip \u{feff}a"]
+  with_rendered(lines, "\u{feff}a 1-2\na 3\n", () => {
+    expect run_command("list cut --rendered done")
+      == CommandResult { stdout: "a 1-2\n\u{feff}a 3\n" }
+  })
+}
+
+test "ranges, a retake and paths with spaces are told apart, in a file from Windows"
+    with scenarios {
+  rendered = "\u{feff}a 1-6\r\nretake a 2-5\r\nmy show/a.2.exr\r\nmy big show/a.3.exr"
+  with_rendered(["rate 24", "shot a 1-6", "final", "clip a"], rendered, () => {
+    expect run_command("holes cut --rendered done")
+      == CommandResult { exit_code: 1, stdout: "00:00:00:03 00:00:00:05 a 4-5\n" }
+  })
+}
+
+test "a cut that's too long is reported before the lack of a rate, or a bad rendered list"
+    with scenarios {
+  with_rendered(["shot a 1-5184001", "final", "clip a"], "a 9-6\n", () => {
+    stderr = "retime: line 3: the final cut is longer than 5,184,000 frames\n"
+    expect run_command("holes cut --rendered done") == CommandResult { exit_code: 2, stderr }
+  })
+}
+
+test "a retake's misspelt name is reported before its bad range" with scenarios {
+  lines = ["rate 24", "shot chase 1-9", "final", "clip chase"]
+  with_rendered(lines, "chase 1-9\nretake chsae 9-6\n", () => {
+    expect_refusal(2, "no shot is named chsae")
+  })
+}

@@ -79,6 +79,12 @@ test "a shot's name keeps its byte order mark, even at the start of the file" {
   expect named("\u{feff}a 1-2\r\na 3") == "a 3\n\u{feff}a 1-2\n"
 }
 
+test "a doubled byte order mark is dropped too, but not a third, or one on a later line" {
+  expect named("\u{feff}\u{feff}a 1") == "a 1\n"
+  expect named("\u{feff}\u{feff}\u{feff}a 1") == "\u{feff}a 1\n"
+  expect named("a 1\n\u{feff}b.v2 1") == "a 1\n"
+}
+
 test "a line break can't hide a frame in a comment or in a folder's name" {
   start = each("a 1 # one", "out/a.1.exr")
   expect named("{start}{each("\r", "\x0c", "\u{2028}")}out/a.2.exr")
@@ -129,6 +135,17 @@ test "mistakes in numbers, ranges and names" {
   expect named("a 1-{each("9x0", "1x0", "9x", "9x-1", "9x2x2")}").starts_with("1: expected a step")
   expect named(each("b\x1b 1", "b\x1b.1.exr")) == "1: a name can't have a control character"
   expect named(concat(["a 1\n# caf", [0xe9], "\na 2"])) == "2: it isn't UTF-8 text"
+}
+
+test "which of a line's two mistakes is reported" {
+  expect named("b\x1b 9-6") == "1: the range 9-6 runs downward"
+  expect named("b\x1b.x.exr").starts_with("1: expected a frame number")
+  expect named("retake b\x1b 9-6") == "1: a name can't have a control character"
+  expect named("retake a 1\ra 2") == "1: a line has to end with LF or CR LF"
+  expect parse("retake 9-6", CutList {}) fails Mistake {
+    line: 1,
+    message: "the range 9-6 runs downward",
+  }
 }
 
 test "the line with one stray too many is refused" {
