@@ -6,8 +6,13 @@ import ./shot { FrameNumber, Shot }
 import ./shot_index { ShotIndex }
 import ./span { Span, Step }
 
-// What one line names.
-data Entry { name: Str, spans: List<Span>, kind: Kind = :render }
+// What one line names. `shot` is the shot that has this name, if there is one.
+data Entry { kind: Kind, name: Str, shot: Shot?, spans: List<Span> }
+
+fn look_up(name: Str, shots: ShotIndex, line: Int) -> Shot? {
+  line_format.check_name(name, line)
+  shots.by_name.get(name)
+}
 
 fn parse_number(digits: Str, line: Int) -> FrameNumber {
   if digits.parse_digits(10) is some(number) and FrameNumber.of(number) is some(frame) {
@@ -38,12 +43,22 @@ fn parse_ranges(ranges: Str, line: Int) -> List<Span> {
   ranges.split(',').map(range => parse_range(range, line))
 }
 
+// A path can be two or three words as well, but it always has a dot in its last.
+fn could_be_ranges(last_word: Str) -> Bool { not last_word.has('.') }
+
+fn parse_named_ranges(name: Str, ranges: Str, shots: ShotIndex, line: Int) -> Entry {
+  spans = parse_ranges(ranges, line)
+  Entry { kind: :render, name, shot: look_up(name, shots, line), spans }
+}
+
 // Returns the name and the number's digits.
 fn split_path(path: Str, shots: ShotIndex) -> (Str, Str)? {
   from path
 
   (numbered, some(extension)) = path.cut_last('.') else return none
   (stem, some(digits)) = numbered.cut_last('.') else return none
+
+  // In `a.1/b.exr`, that dot is a folder's, so the file has no number rather than a bad one.
   if digits.has('/') { return none }
 
   name = shots.owner_of(stem) else stem.cut_last('/').1 else stem
@@ -51,6 +66,18 @@ fn split_path(path: Str, shots: ShotIndex) -> (Str, Str)? {
   is_extension =
     not extension.is_empty() and extension.bytes.all(c => c.is_letter() or c.is_digit())
   if is_one_word and is_extension { (name, digits) } else { none }
+}
+
+fn parse_path(path: Str, shots: ShotIndex, line: Int) -> Entry {
+  line_format.check_has_no_break(path, line)
+  (name, digits) = split_path(path, shots) else fail Mistake {
+    line,
+    message: "expected NAME RANGES, or a path that ends with NAME.NUMBER.EXTENSION",
+  }
+
+  number = parse_number(digits, line)
+  shot = look_up(name, shots, line)
+  Entry { kind: :render, name, shot, spans: [Span { first: number, last: number }] }
 }
 
 spec fn has_frame_of(span: Span, shot: Shot) -> Bool {
@@ -72,17 +99,43 @@ fn parse_retake_range(range: Str, name: Str, shot: Shot, line: Int) -> Span {
   span
 }
 
-fn parse_retake(name: Str, ranges: Str, shots: ShotIndex, line: Int) -> Entry {
+// Whether a line is meant as a retake, even a mistyped one.
+fn is_retake(words: [Str], shots: ShotIndex) -> Bool {
+  match words {
+    // This is how `list` prints a shot that's called retake.
+    ["retake", ranges] if could_be_ranges(ranges) => not shots.by_name.has("retake")
+    ["retake", ..] => true
+    else => false
+  }
+}
+
+fn parse_retake(text: Str, words: [Str], shots: ShotIndex, line: Int) -> Entry {
   claim if succeeds {
     result.kind == :retake
       and shots.by_name.get(result.name) is some(shot)
+      and result.shot == shot
       and every span in result.spans { has_frame_of(span, shot) }
   }
 
-  line_format.check_name(name, line)
-  shot = shots.by_name.get(name) else fail Mistake { line, message: "no shot is named {name}" }
-  spans = ranges.split(',').map(range => parse_retake_range(range, name, shot, line))
-  Entry { name, spans, kind: :retake }
+  match words {
+    [_, name, ranges] if could_be_ranges(ranges) => {
+      shot = look_up(name, shots, line)
+        else fail Mistake { line, message: "no shot is named {name}" }
+      spans = ranges.split(',').map(range => parse_retake_range(range, name, shot, line))
+      Entry { kind: :retake, name, shot, spans }
+    }
+    [_, ranges] if could_be_ranges(ranges) => {
+      _ = parse_ranges(ranges, line)  // A mistake in the ranges is reported first.
+      fail Mistake {
+        line,
+        message: "expected retake NAME RANGES, but there's no name before {ranges}",
+      }
+    }
+    else => {
+      line_format.check_has_no_break(text, line)
+      fail Mistake { line, message: "expected retake NAME RANGES" }
+    }
+  }
 }
 
 fn parse_entry(text: Str, shots: ShotIndex, line: Int) -> Entry {
@@ -95,36 +148,16 @@ fn parse_entry(text: Str, shots: ShotIndex, line: Int) -> Entry {
       and parse_ranges(ranges, line) returned result.spans
   }
 
-  // A path can be two or three words as well, but it always has a dot in its last.
+  claim if succeeds { result.shot == shots.by_name.get(result.name) }
+
   words = text.words().list()
-  if words is [name, ranges] and not ranges.has('.') {
-    spans = parse_ranges(ranges, line)
-    if name == "retake" and not shots.by_name.has(name) {
-      fail Mistake {
-        line,
-        message: "expected retake NAME RANGES, but there's no name before {ranges}",
-      }
-    }
-
-    return Entry { name, spans }
+  if is_retake(words, shots) {
+    parse_retake(text, words, shots, line)
+  } else if words is [name, ranges] and could_be_ranges(ranges) {
+    parse_named_ranges(name, ranges, shots, line)
+  } else {
+    parse_path(text, shots, line)
   }
-
-  if words is ["retake", name, ranges] and not ranges.has('.') {
-    return parse_retake(name, ranges, shots, line)
-  }
-
-  line_format.check_has_no_break(text, line)
-  if words is ["retake", ..] {
-    fail Mistake { line, message: "expected retake NAME RANGES" }
-  }
-
-  (name, digits) = split_path(text, shots) else fail Mistake {
-    line,
-    message: "expected NAME RANGES, or a path that ends with NAME.NUMBER.EXTENSION",
-  }
-
-  number = parse_number(digits, line)
-  Entry { name, spans: [Span { first: number, last: number }] }
 }
 
 fn decode(contents: [u8]) -> Str {
@@ -156,10 +189,8 @@ pub fn parse(contents: [u8], cuts: CutList) -> RenderedList {
     if written.is_empty() { continue }
 
     entry = parse_entry(written, shots, line)
-    line_format.check_name(entry.name, line)
-    shot = shots.by_name.get(entry.name)
     for span in entry.spans {
-      rendered.add(entry.name, shot, span, entry.kind) catch TooManyStrays(_) {
+      rendered.add(entry.name, entry.shot, span, entry.kind) catch TooManyStrays(_) {
         limit = max_strays.with_commas()
         fail Mistake { line, message: "there are more than {limit} frames that aren't in any shot" }
       }
