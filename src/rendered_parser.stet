@@ -168,6 +168,15 @@ fn decode(contents: [u8]) -> Str {
   }
 }
 
+// Drops a byte order mark from the start, even a doubled one, unless it begins a shot's name.
+// `list` may print such a name first, and that has to read back.
+fn without_byte_order_mark(text: Str, shots: ShotIndex) -> Str {
+  from text
+
+  if text.words().first() is some(word) and shots.by_name.has(word) { return text }
+  text.trim_prefix("\u{feff}").trim_prefix("\u{feff}")
+}
+
 pub fn parse(contents: [u8], cuts: CutList) -> RenderedList {
   // **No retake is lost.** Each of its ranges takes back at least one frame of a shot.
   claim before RenderedList.add(_, _, named, span, kind) {
@@ -175,15 +184,11 @@ pub fn parse(contents: [u8], cuts: CutList) -> RenderedList {
   }
 
   shots = ShotIndex(cuts)
-  text = decode(contents)
-
-  // `list` may print a name that starts with a byte order mark. An indent keeps that from being
-  // dropped, so that the name reads back.
-  starts_with_name = text.words().first() is some(word) and shots.by_name.has(word)
-  unmarked: Text = if starts_with_name { " {text}" } else { text.trim_prefix("\u{feff}") }
-
+  text = without_byte_order_mark(decode(contents), shots)
   var rendered = RenderedList()
-  for index, whole in unmarked.lines() {
+
+  // `lines()` would drop a byte order mark that was kept. The CR of a CR LF is trimmed below.
+  for index, whole in text.split('\n').list() {
     line = index + 1
     written = line_format.without_comment(whole, line).trim()
     if written.is_empty() { continue }
