@@ -2,6 +2,7 @@
 import ./clip { Clip }
 import ./fraction { Fraction, Ratio }
 import ./mapping
+import ./mistake { Mistake }
 import ./shot { FrameCount, Shot, max_frames }
 import ./timeline { Timeline }
 
@@ -25,8 +26,6 @@ pub data CutList {
   final_cut: List<Event> = [],
   timeline: Timeline? = none,  // There's none if the list has no rate.
 }
-
-pub data Mistake { line: Int, message: Text }
 
 // A sequence may end partway through its last frame. An out point after that frame means its end.
 spec fn Trim.gives(self, clip: Clip, source: Clip) -> Bool {

@@ -1,5 +1,5 @@
 // The rules for lines and names that a cut list and a rendered list share.
-import ./cut_list { Mistake }
+import ./mistake { Mistake }
 
 fn is_line_break(char: Char) -> Bool { char is '\n'..='\r' | '\u{85}' | '\u{2028}' | '\u{2029}' }
 

@@ -7,8 +7,9 @@ import io
 import system
 import ./clip { Clip }
 import ./comparison { Comparison }
-import ./cut_list { CutList, Mistake }
+import ./cut_list { CutList }
 import ./holes { Showing }
+import ./mistake { Mistake }
 import ./old_mapping { OldMapping }
 import ./parser
 import ./playhead { Ticks }
@@ -293,9 +294,8 @@ fn main() -> u8 {
   command = cli.read<Command>("retime", reject_repeats: true) catch e { return cli.report(e) }
   run(command) catch e {
     match e {
-      Mistake(mistake) => report_error("line {mistake.line}: {mistake.message}")
-      RenderedMistake(found) =>
-        report_error("\"{found.file}\": line {found.mistake.line}: {found.mistake.message}")
+      Mistake(mistake) => report_error("{mistake}")
+      RenderedMistake(found) => report_error("\"{found.file}\": {found.mistake}")
       NoRate(_) => report_error("holes needs a cut list with a rate line, to write its timecodes")
       glue.LibraryError(error) => report_error("the old mapping failed: {error.message}")
       io.Error(error) => report_error("{error}")

@@ -1,7 +1,8 @@
 // Reads the text of a cut list, whose format README.md describes. Python reads the timecodes.
-import ./cut_list { CutList, Event, HoldLength, Mistake, Retime, Source, Speed, Trim }
+import ./cut_list { CutList, Event, HoldLength, Retime, Source, Speed, Trim }
 import ./fraction { Fraction }
 import ./line_format
+import ./mistake { Mistake }
 import ./shot { FrameNumber, Shot, max_frames }
 import ./timecode { Timecode, Timecodes }
 

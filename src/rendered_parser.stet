@@ -1,6 +1,7 @@
 // Reads the text of a rendered list, whose format README.md describes.
-import ./cut_list { CutList, Mistake }
+import ./cut_list { CutList }
 import ./line_format
+import ./mistake { Mistake }
 import ./rendered_list { Kind, RenderedList, TooManyStrays, max_strays }
 import ./shot { FrameNumber, Shot }
 import ./shot_index { ShotIndex }
