@@ -5,20 +5,16 @@ import cli
 import glue
 import io
 import system
-import ./clip { Clip }
-import ./comparison { Comparison }
+import ./answers { Answer }
 import ./cut_list { CutList }
-import ./holes { Showing }
 import ./mistake { Mistake }
 import ./old_mapping { OldMapping }
 import ./parser
-import ./playhead { Ticks }
-import ./render_list { RenderList, is_needed, is_on_screen }
-import ./rendered_list { RenderedList, Strays }
+import ./render_list { RenderList }
+import ./rendered_list { RenderedList }
 import ./rendered_parser
 import ./report
-import ./shot { Frame, FrameCount }
-import ./timeline { Timeline }
+import ./shot { FrameCount }
 
 // Works out which frames of each shot to render for a retimed edit.
 type Command =
@@ -64,129 +60,6 @@ fn read_rendered(file: cli.File, cuts: CutList) -> RenderedList {
   }
 }
 
-// The exit code is 1 if a comparison finds a difference, or there's a hole.
-data Answer { text: Text, exit_code: u8 = 0 }
-
-spec fn is_render_list(text: [u8], clips: [Clip], spare: Int, shot_names: [Text]) -> Bool {
-  any listed: Set<Frame> {
-    report.is_list_of(text, listed, shot_names, "")
-      and every frame: Frame { listed.has(frame) == is_needed(clips, spare, frame) }
-  }
-}
-
-spec fn is_left_to_render(
-  text: [u8],
-  clips: [Clip],
-  spare: Int,
-  rendered: RenderedList,
-  shot_names: [Text],
-) -> Bool {
-  any listed: Set<Frame> {
-    report.is_list_of(text, listed, shot_names, "") and every frame: Frame {
-      listed.has(frame) == (is_needed(clips, spare, frame) and not rendered.has(frame))
-    }
-  }
-}
-
-spec fn is_comparison(
-  answer: Answer,
-  clips: [Clip],
-  spare: Int,
-  rendered: Set<Frame>,
-  shot_names: [Text],
-) -> Bool {
-  do_agree = every frame: Frame { rendered.has(frame) == is_needed(clips, spare, frame) }
-  answer.exit_code == (if do_agree { 0 } else { 1 }) and any found: Comparison {
-    report.is_report_of(answer.text, found, shot_names) and every frame: Frame {
-      (on_screen, needed) = (is_on_screen(clips, frame), is_needed(clips, spare, frame))
-      found.missed_on_screen.has(frame) == (on_screen and not rendered.has(frame))
-        and found.missed_spare.has(frame) == (needed and not on_screen and not rendered.has(frame))
-        and found.needless.has(frame) == (rendered.has(frame) and not needed)
-    }
-  }
-}
-
-fn compare(clips: [Clip], spare: FrameCount, rendered: Set<Frame>, shot_names: [Text]) -> Answer {
-  claim is_comparison(result, clips, spare, rendered, shot_names)
-
-  comparison = Comparison(RenderList(clips, spare), rendered)
-  Answer {
-    text: report.differences(comparison, shot_names),
-    exit_code: if comparison.is_match() { 0 } else { 1 },
-  }
-}
-
-// Whether the answer is the usual comparison, and then the strays.
-spec fn is_comparison_with_strays(
-  answer: Answer,
-  clips: [Clip],
-  spare: Int,
-  rendered: RenderedList,
-  shot_names: [Text],
-) -> Bool {
-  any usual: Answer, in_shots: Set<Frame>, strays: Strays, fourth: List<u8> {
-    answer.text.bytes == usual.text.bytes + fourth
-      and answer.exit_code == (if strays.frames.is_empty() { usual.exit_code } else { 1 })
-      and (every frame: Frame { in_shots.has(frame) == rendered.has(frame) })
-      and is_comparison(usual, clips, spare, in_shots, shot_names)
-      and strays.are_of(rendered)
-      and report.is_report_of_strays(fourth, strays)
-  }
-}
-
-fn compare_with_strays(
-  clips: [Clip],
-  spare: FrameCount,
-  rendered: RenderedList,
-  shot_names: [Text],
-) -> Answer {
-  claim is_comparison_with_strays(result, clips, spare, rendered, shot_names)
-
-  usual = compare(clips, spare, rendered.frames(), shot_names)
-  strays = rendered.strays()
-  Answer {
-    text: usual.text + report.strays(strays),
-    exit_code: if strays.frames.is_empty() { usual.exit_code } else { 1 },
-  }
-}
-
-spec fn is_list_of_holes(
-  answer: Answer,
-  clips: [Clip],
-  rendered: RenderedList,
-  timeline: Timeline,
-  shot_names: [Text],
-) -> Bool {
-  any shown: List<Showing>, found: List<Ticks> {
-    holes.is_playback(shown, clips)
-      and holes.are_holes_in(found, shown, rendered)
-      and report.is_report_of_holes(answer.text, found, shown, timeline, shot_names)
-      and answer.exit_code == (if found.is_empty() { 0 } else { 1 })
-  }
-}
-
-fn list_holes(
-  clips: [Clip],
-  rendered: RenderedList,
-  timeline: Timeline,
-  shot_names: [Text],
-) -> Answer {
-  claim is_list_of_holes(result, clips, rendered, timeline, shot_names)
-
-  // **It will play.** There's no hole just when all that's on screen is rendered, so rendering the
-  // render list leaves none.
-  claim (result.exit_code == 0) == every frame: Frame {
-    if is_on_screen(clips, frame) { rendered.has(frame) }
-  }
-
-  shown = holes.playback(clips)
-  found = holes.find(shown, rendered)
-  Answer {
-    text: report.hole_lines(found, shown, timeline, shot_names),
-    exit_code: if found.is_empty() { 0 } else { 1 },
-  }
-}
-
 fn Command.answer(self, cuts: CutList) -> Answer {
   claim if succeeds {
     cuts.final_clips() returns clips and cuts.describes(clips) and match self {
@@ -196,10 +69,12 @@ fn Command.answer(self, cuts: CutList) -> Answer {
         named == file
           and asked == cuts
           and result.exit_code == 0
-          and is_left_to_render(result.text, clips, options.spare, rendered, cuts.shot_names)
+          and answers.is_left_to_render(
+            result.text, clips, options.spare, rendered, cuts.shot_names,
+          )
       }
-      :list(_, options) =>
-        result.exit_code == 0 and is_render_list(result.text, clips, options.spare, cuts.shot_names)
+      :list(_, options) => result.exit_code == 0
+        and answers.is_render_list(result.text, clips, options.spare, cuts.shot_names)
       :frames(_) =>
         result.exit_code == 0 and report.is_playback_of(result.text, clips, cuts.shot_names)
       :compare(_, options) if options.rendered is some(file) => any read_rendered(
@@ -207,18 +82,20 @@ fn Command.answer(self, cuts: CutList) -> Answer {
       ) returned rendered {
         named == file
           and asked == cuts
-          and is_comparison_with_strays(result, clips, options.spare, rendered, cuts.shot_names)
+          and answers.is_comparison_with_strays(
+            result, clips, options.spare, rendered, cuts.shot_names,
+          )
       }
       :compare(_, options) => any old_mapping.rendered_frames(asked, spare) returned rendered {
         asked == cuts
           and spare == options.spare
-          and is_comparison(result, clips, spare, rendered, cuts.shot_names)
+          and answers.is_comparison(result, clips, spare, rendered, cuts.shot_names)
       }
       :holes(_, options) => any read_rendered(named, asked) returned rendered {
         named == options.rendered
           and asked == cuts
           and cuts.timeline is some(timeline)
-          and is_list_of_holes(result, clips, rendered, timeline, cuts.shot_names)
+          and answers.is_list_of_holes(result, clips, rendered, timeline, cuts.shot_names)
       }
     }
   }
@@ -231,16 +108,25 @@ fn Command.answer(self, cuts: CutList) -> Answer {
       if options.rendered is some(file) { left = read_rendered(file, cuts).lacking(left) }
       Answer { text: report.list(left, cuts.shot_names) }
     }
-    :compare(_, options) if options.rendered is some(file) =>
-      compare_with_strays(final_cut, options.spare, read_rendered(file, cuts), cuts.shot_names)
+    :compare(_, options) if options.rendered is some(file) => answers.compare_with_strays(
+      final_cut,
+      options.spare,
+      read_rendered(file, cuts),
+      cuts.shot_names,
+    )
     :compare(_, options) => {
       rendered = old_mapping.rendered_frames(cuts, options.spare)
-      compare(final_cut, options.spare, rendered, cuts.shot_names)
+      answers.compare(final_cut, options.spare, rendered, cuts.shot_names)
     }
     :frames(_) => Answer { text: report.frames(final_cut, cuts.shot_names) }
     :holes(_, options) => {
       timeline = cuts.timeline else fail NoRate {}
-      list_holes(final_cut, read_rendered(options.rendered, cuts), timeline, cuts.shot_names)
+      answers.list_holes(
+        final_cut,
+        read_rendered(options.rendered, cuts),
+        timeline,
+        cuts.shot_names,
+      )
     }
   }
 }
