@@ -13,41 +13,73 @@ import ./timeline { Timeline }
 // The exit code is 1 if a comparison finds a difference, or there's a hole.
 pub data Answer { text: Text, exit_code: u8 = 0 }
 
-pub spec fn is_render_list(text: [u8], clips: [Clip], spare: Int, shot_names: [Text]) -> Bool {
-  any listed: Set<Frame> {
-    report.is_list_of(text, listed, shot_names, "")
+pub spec fn is_list_of_frames(answer: Answer, clips: [Clip], shot_names: [Text]) -> Bool {
+  answer.exit_code == 0 and report.is_playback_of(answer.text, clips, shot_names)
+}
+
+pub fn list_frames(clips: [Clip], shot_names: [Text]) -> Answer {
+  claim is_list_of_frames(result, clips, shot_names)
+
+  Answer { text: report.frames(clips, shot_names) }
+}
+
+// Returning the field frees the rest of the render list, which is as large again.
+fn needed_frames(clips: [Clip], spare: FrameCount) -> Set<Frame> { RenderList(clips, spare).frames }
+
+pub spec fn is_render_list(answer: Answer, clips: [Clip], spare: Int, shot_names: [Text]) -> Bool {
+  answer.exit_code == 0 and any listed: Set<Frame> {
+    report.is_list_of(answer.text, listed, shot_names, "")
       and every frame: Frame { listed.has(frame) == is_needed(clips, spare, frame) }
   }
 }
 
+pub fn list_to_render(clips: [Clip], spare: FrameCount, shot_names: [Text]) -> Answer {
+  claim is_render_list(result, clips, spare, shot_names)
+
+  Answer { text: report.list(needed_frames(clips, spare), shot_names) }
+}
+
 pub spec fn is_left_to_render(
-  text: [u8],
+  answer: Answer,
   clips: [Clip],
   spare: Int,
   rendered: RenderedList,
   shot_names: [Text],
 ) -> Bool {
-  any listed: Set<Frame> {
-    report.is_list_of(text, listed, shot_names, "") and every frame: Frame {
+  answer.exit_code == 0 and any listed: Set<Frame> {
+    report.is_list_of(answer.text, listed, shot_names, "") and every frame: Frame {
       listed.has(frame) == (is_needed(clips, spare, frame) and not rendered.has(frame))
     }
   }
+}
+
+pub fn list_left_to_render(
+  clips: [Clip],
+  spare: FrameCount,
+  rendered: RenderedList,
+  shot_names: [Text],
+) -> Answer {
+  claim is_left_to_render(result, clips, spare, rendered, shot_names)
+
+  left = rendered.lacking(needed_frames(clips, spare))
+  Answer { text: report.list(left, shot_names) }
 }
 
 pub spec fn is_comparison(
   answer: Answer,
   clips: [Clip],
   spare: Int,
-  rendered: Set<Frame>,
+  rendered_frames: Set<Frame>,
   shot_names: [Text],
 ) -> Bool {
-  do_agree = every frame: Frame { rendered.has(frame) == is_needed(clips, spare, frame) }
+  do_agree = every frame: Frame { rendered_frames.has(frame) == is_needed(clips, spare, frame) }
   answer.exit_code == (if do_agree { 0 } else { 1 }) and any found: Comparison {
     report.is_report_of(answer.text, found, shot_names) and every frame: Frame {
       (on_screen, needed) = (is_on_screen(clips, frame), is_needed(clips, spare, frame))
-      found.missed_on_screen.has(frame) == (on_screen and not rendered.has(frame))
-        and found.missed_spare.has(frame) == (needed and not on_screen and not rendered.has(frame))
-        and found.needless.has(frame) == (rendered.has(frame) and not needed)
+      found.missed_on_screen.has(frame) == (on_screen and not rendered_frames.has(frame))
+        and found.missed_spare.has(frame)
+          == (needed and not on_screen and not rendered_frames.has(frame))
+        and found.needless.has(frame) == (rendered_frames.has(frame) and not needed)
     }
   }
 }
@@ -55,12 +87,12 @@ pub spec fn is_comparison(
 pub fn compare(
   clips: [Clip],
   spare: FrameCount,
-  rendered: Set<Frame>,
+  rendered_frames: Set<Frame>,
   shot_names: [Text],
 ) -> Answer {
-  claim is_comparison(result, clips, spare, rendered, shot_names)
+  claim is_comparison(result, clips, spare, rendered_frames, shot_names)
 
-  comparison = Comparison(RenderList(clips, spare), rendered)
+  comparison = Comparison(RenderList(clips, spare), rendered_frames)
   Answer {
     text: report.differences(comparison, shot_names),
     exit_code: if comparison.is_match() { 0 } else { 1 },

@@ -24,21 +24,29 @@ type Command =
   | holes(cut_list: cli.File, HolesOptions)  // print the stretches of the final cut that won't play
 
 data Options {
-  spare: FrameCount = 8,  // frames of the shot to add on each side of a cut
-  rendered: cli.File?,    // the ranges or paths of the frames that have been rendered
+  spare: FrameCount = 8,     // frames of the shot to add on each side of a cut
+  rendered_file: cli.File?,  // the ranges or paths of the frames that have been rendered
 }
 
 data HolesOptions {
-  rendered: cli.File,  // the ranges or paths of the frames that have been rendered
+  rendered_file: cli.File,  // the ranges or paths of the frames that have been rendered
 }
 
 Command is cli.Cli
-Options is cli.Cli { spare as "--spare N", rendered as "--rendered FILE" }
-HolesOptions is cli.Cli { rendered as "--rendered FILE" }
+Options is cli.Cli { spare as "--spare N", rendered_file as "--rendered FILE" }
+HolesOptions is cli.Cli { rendered_file as "--rendered FILE" }
 
-fn Command.file(self) -> cli.File {
+fn Command.cut_list_file(self) -> cli.File {
   match self {
     :list(file, _) | :compare(file, _) | :frames(file) | :holes(file, _) => file
+  }
+}
+
+spec fn Command.rendered_file(self) -> cli.File? {
+  match self {
+    :list(_, options) | :compare(_, options) => options.rendered_file
+    :holes(_, options) => options.rendered_file
+    :frames(_) => none
   }
 }
 
@@ -61,72 +69,54 @@ fn read_rendered(file: cli.File, cuts: CutList) -> RenderedList {
 }
 
 fn Command.answer(self, cuts: CutList) -> Answer {
-  claim if succeeds {
-    cuts.final_clips() returns clips and cuts.describes(clips) and match self {
-      :list(_, options) if options.rendered is some(file) => any read_rendered(
-        named, asked,
-      ) returned rendered {
-        named == file
-          and asked == cuts
-          and result.exit_code == 0
-          and answers.is_left_to_render(
-            result.text, clips, options.spare, rendered, cuts.shot_names,
-          )
-      }
-      :list(_, options) => result.exit_code == 0
-        and answers.is_render_list(result.text, clips, options.spare, cuts.shot_names)
-      :frames(_) =>
-        result.exit_code == 0 and report.is_playback_of(result.text, clips, cuts.shot_names)
-      :compare(_, options) if options.rendered is some(file) => any read_rendered(
-        named, asked,
-      ) returned rendered {
-        named == file
-          and asked == cuts
-          and answers.is_comparison_with_strays(
-            result, clips, options.spare, rendered, cuts.shot_names,
-          )
-      }
-      :compare(_, options) => any old_mapping.rendered_frames(asked, spare) returned rendered {
-        asked == cuts
-          and spare == options.spare
-          and answers.is_comparison(result, clips, spare, rendered, cuts.shot_names)
-      }
-      :holes(_, options) => any read_rendered(named, asked) returned rendered {
-        named == options.rendered
-          and asked == cuts
-          and cuts.timeline is some(timeline)
+  // With --rendered, the answer is for the list in that file.
+  claim if succeeds and @rendered_file() is some(file) {
+    cuts.final_clips() returns clips and any read_rendered(named, asked) returned rendered {
+      named == file and asked == cuts and match self {
+        :list(_, options) =>
+          answers.is_left_to_render(result, clips, options.spare, rendered, cuts.shot_names)
+        :compare(_, options) =>
+          answers.is_comparison_with_strays(result, clips, options.spare, rendered, cuts.shot_names)
+        :holes(_, _) => cuts.timeline is some(timeline)
           and answers.is_list_of_holes(result, clips, rendered, timeline, cuts.shot_names)
+        :frames(_) => false
       }
     }
   }
 
+  // Without it, the answer comes from the cut list alone.
+  claim if succeeds and @rendered_file() is none {
+    cuts.final_clips() returns clips and match self {
+      :list(_, options) => answers.is_render_list(result, clips, options.spare, cuts.shot_names)
+      :compare(_, options) => any old_mapping.frames_to_render(asked, spare) returned old_frames {
+        asked == cuts
+          and spare == options.spare
+          and answers.is_comparison(result, clips, spare, old_frames, cuts.shot_names)
+      }
+      :frames(_) => answers.is_list_of_frames(result, clips, cuts.shot_names)
+      :holes(_, _) => false
+    }
+  }
+
+  // Either way, those clips are what the cut list means.
+  claim if succeeds { cuts.final_clips() returns clips and cuts.describes(clips) }
+
   // This finds the last of the cut list's mistakes, so it comes before any rendered list is read.
   final_cut = cuts.final_clips()
+  names = cuts.shot_names
   match self {
-    :list(_, options) => {
-      var left = RenderList(final_cut, options.spare).frames
-      if options.rendered is some(file) { left = read_rendered(file, cuts).lacking(left) }
-      Answer { text: report.list(left, cuts.shot_names) }
-    }
-    :compare(_, options) if options.rendered is some(file) => answers.compare_with_strays(
-      final_cut,
-      options.spare,
-      read_rendered(file, cuts),
-      cuts.shot_names,
-    )
-    :compare(_, options) => {
-      rendered = old_mapping.rendered_frames(cuts, options.spare)
-      answers.compare(final_cut, options.spare, rendered, cuts.shot_names)
-    }
-    :frames(_) => Answer { text: report.frames(final_cut, cuts.shot_names) }
-    :holes(_, options) => {
+    :list(_, Options { spare, rendered_file: none }) =>
+      answers.list_to_render(final_cut, spare, names)
+    :list(_, Options { spare, rendered_file: some(file) }) =>
+      answers.list_left_to_render(final_cut, spare, read_rendered(file, cuts), names)
+    :compare(_, Options { spare, rendered_file: none }) =>
+      answers.compare(final_cut, spare, old_mapping.frames_to_render(cuts, spare), names)
+    :compare(_, Options { spare, rendered_file: some(file) }) =>
+      answers.compare_with_strays(final_cut, spare, read_rendered(file, cuts), names)
+    :frames(_) => answers.list_frames(final_cut, names)
+    :holes(_, HolesOptions { rendered_file: file }) => {
       timeline = cuts.timeline else fail NoRate {}
-      answers.list_holes(
-        final_cut,
-        read_rendered(options.rendered, cuts),
-        timeline,
-        cuts.shot_names,
-      )
+      answers.list_holes(final_cut, read_rendered(file, cuts), timeline, names)
     }
   }
 }
@@ -135,13 +125,15 @@ fn Command.answer(self, cuts: CutList) -> Answer {
 fn run(command: Command) -> u8 {
   // The old mapping has no say in what's rendered now.
   claim if command is not :compare(_, _) { OldMapping.render_lists never called }
-  claim if command is :compare(_, options) and options.rendered is not none {
+  claim if command is :compare(_, options) and options.rendered_file is not none {
     OldMapping.render_lists never called
   }
 
   // **What's printed** is the answer for the cut list in the file, and nothing else.
   claim before parser.parse(parsed) {
-    any io.read_text(path, _) returned text { path == command.file().path() and parsed == text }
+    any io.read_text(path, _) returned text {
+      path == command.cut_list_file().path() and parsed == text
+    }
   }
 
   claim before Command.answer(asked, cuts) {
@@ -154,7 +146,7 @@ fn run(command: Command) -> u8 {
     }
   }
 
-  cuts = parser.parse(io.read_text(command.file().path()))
+  cuts = parser.parse(io.read_text(command.cut_list_file().path()))
   answer = command.answer(cuts)
   io.with_stdout(add => add(answer.text))
   answer.exit_code

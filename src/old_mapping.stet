@@ -13,7 +13,7 @@ spec fn has_frame(lists: [List<FrameNumber>], frame: Frame) -> Bool {
   frame.shot.id < lists.size and any number in lists[frame.shot.id] { number == frame.number }
 }
 
-pub fn rendered_frames(cuts: CutList, spare: FrameCount) -> Set<Frame> {
+pub fn frames_to_render(cuts: CutList, spare: FrameCount) -> Set<Frame> {
   // Each of Python's numbers goes to its own shot, and none is lost or added.
   claim if succeeds {
     any OldMapping.render_lists(asked, asked_spare) returned lists {

@@ -7,7 +7,7 @@ import ./shot { max_frames }
 
 fn old_list(clip: Str) -> Text {
   cuts = parser.parse("rate 24\nshot unused 0-9\nshot a 0-9\nfinal\nclip a {clip}")
-  report.list(rendered_frames(cuts, 0), cuts.shot_names)
+  report.list(frames_to_render(cuts, 0), cuts.shot_names)
 }
 
 test "the old mapping rounds at every step" { expect old_list("speed 3 speed 1/3") == "a 0-9x3\n" }
@@ -22,7 +22,7 @@ test "a speed that floating point can't hold is an error" {
 
 test "the old mapping rounds as its model does, at any depth" (plan: Plan, spare: u8) {
   cuts = plan.cut_list()
-  expect rendered_frames(cuts, spare % 4)
+  expect frames_to_render(cuts, spare % 4)
     == model.frames_to_render(old_model.watch(cuts), spare % 4)
 }
 
@@ -39,7 +39,7 @@ test "the old mapping's floating point slips as its model's does" {
       clip both speed {each("1", "2", "1.1")}
     """)
 
-  expect rendered_frames(cuts, 0) == model.frames_to_render(old_model.watch(cuts), 0)
+  expect frames_to_render(cuts, 0) == model.frames_to_render(old_model.watch(cuts), 0)
 }
 
 // Half speed keeps every length whole, and is exact in floating point.
@@ -57,5 +57,5 @@ test "the two mappings agree where rounding can't matter" (generated: Plan, spar
   use_half_speed(edit plan.outer)
   use_half_speed(edit plan.final_cut)
   cuts = plan.cut_list(longest: max_frames)  // So that no half speed is turned into a double one.
-  expect rendered_frames(cuts, spare % 4) == RenderList(cuts.final_clips(), spare % 4).frames
+  expect frames_to_render(cuts, spare % 4) == RenderList(cuts.final_clips(), spare % 4).frames
 }
