@@ -5,9 +5,10 @@ import ./comparison { Comparison }
 import ./holes { Showing }
 import ./playhead { Ticks }
 import ./render_list { RenderList, is_needed, is_on_screen }
-import ./rendered_list { RenderedList, Strays }
+import ./rendered_list { RenderedList }
 import ./report
 import ./shot { Frame, FrameCount }
+import ./strays
 import ./timeline { Timeline }
 
 // The exit code is 1 if a comparison finds a difference, or there's a hole.
@@ -107,13 +108,13 @@ pub spec fn is_comparison_with_strays(
   rendered: RenderedList,
   shot_names: [Text],
 ) -> Bool {
-  any usual: Answer, in_shots: Set<Frame>, strays: Strays, fourth: List<u8> {
+  any usual: Answer, in_shots: Set<Frame>, layout: strays.Layout, fourth: List<u8> {
     answer.text.bytes == usual.text.bytes + fourth
-      and answer.exit_code == (if strays.frames.is_empty() { usual.exit_code } else { 1 })
+      and answer.exit_code == (if layout.frames.is_empty() { usual.exit_code } else { 1 })
       and (every frame: Frame { in_shots.has(frame) == rendered.has(frame) })
       and is_comparison(usual, clips, spare, in_shots, shot_names)
-      and strays.are_of(rendered)
-      and report.is_report_of_strays(fourth, strays)
+      and layout.is_of(rendered.strays)
+      and report.is_report_of_strays(fourth, layout)
   }
 }
 
@@ -126,10 +127,10 @@ pub fn compare_with_strays(
   claim is_comparison_with_strays(result, clips, spare, rendered, shot_names)
 
   usual = compare(clips, spare, rendered.frames(), shot_names)
-  strays = rendered.strays()
+  layout = rendered.strays.layout()
   Answer {
-    text: usual.text + report.strays(strays),
-    exit_code: if strays.frames.is_empty() { usual.exit_code } else { 1 },
+    text: usual.text + report.stray_section(layout),
+    exit_code: if layout.frames.is_empty() { usual.exit_code } else { 1 },
   }
 }
 

@@ -1,42 +1,13 @@
-// The frames that have really been rendered.
+// Settles which frames have really been rendered, after any retakes.
+import ./run { Run }
 import ./shot { Frame, Shot }
 import ./span { Span }
-
-pub const max_strays = 5_184_000
-
-pub data TooManyStrays {}
-
-data Run { shot: Shot, span: Span }
-
-fn Run.has(self, frame: Frame) -> Bool { frame.shot == @shot and @span.has(frame.number) }
-
-fn Run.frames(self) -> List<Frame> {
-  claim every frame: Frame { result.has(frame) == @has(frame) }
-
-  numbers = @span.numbers()
-  frames = numbers.map(number => Frame { shot: @shot, number })
-  prove every frame: Frame {
-    frames.has(frame) == (frame.shot == @shot and numbers.has(frame.number))
-  }
-
-  frames
-}
-
-// Returns those of `frames` that it has.
-fn Run.among(self, frames: Set<Frame>) -> List<Frame> {
-  claim every frame: Frame { result.has(frame) == (frames.has(frame) and @has(frame)) }
-
-  // A run may be far longer than any cut, so go through whichever is smaller.
-  if @span.size() > frames.size {
-    frames.filter_map(frame => if @has(frame) { frame } else { none })
-  } else {
-    @frames().filter(frame => frames.has(frame))
-  }
-}
+import ./strays { Strays }
 
 // A line says that its frames have been rendered, or takes back their renders so far.
 pub type Kind = render | retake
 
+// What one range or path says about the frames that it names inside its shot.
 data Mark { kind: Kind, run: Run }
 
 // Whether the last of `marks` to name the frame is of this kind.
@@ -48,37 +19,23 @@ spec fn ends_as(marks: [Mark], frame: Frame, kind: Kind) -> Bool {
   }
 }
 
-// A *stray* is a frame whose name is no shot's, or that's outside its shot.
-data StrayRun { name: Text, span: Span }
-
-// `marks` are in the order that they were added. `stray_count` counts repeats.
-pub type RenderedList { marks: List<Mark>, stray_runs: List<StrayRun>, stray_count: Size }
+// `marks` are in the order that they were added.
+pub type RenderedList { marks: List<Mark>, pub readonly strays: Strays }
   claim every mark in @marks {
     mark.run.shot.first <= mark.run.span.first and mark.run.span.last <= mark.run.shot.last
   }
 
 pub fn RenderedList.new() -> RenderedList {
   claim every frame: Frame { not result.has(frame) }
-  claim every name: Text, number: Int { not result.has_stray(name, number) }
+  claim every name: Text, number: Int { not result.strays.has(name, number) }
 
-  RenderedList { marks: [], stray_runs: [], stray_count: 0 }
+  RenderedList { marks: [], strays: Strays() }
 }
 
 pub spec fn RenderedList.has(self, frame: Frame) -> Bool { ends_as(@marks, frame, :render) }
 
 spec fn RenderedList.ever_marks(self, frame: Frame, kind: Kind) -> Bool {
   any mark in @marks { mark.kind == kind and mark.run.has(frame) }
-}
-
-pub spec fn RenderedList.has_stray(self, name: Text, number: Int) -> Bool {
-  any run in @stray_runs { run.name == name and run.span.has(number) }
-}
-
-fn RenderedList.add_strays(edit self, name: Str, part: Span?) {
-  span = part else return
-  if span.size() > max_strays - @stray_count { fail TooManyStrays {} }
-  @stray_count += span.size()
-  @stray_runs.push(StrayRun { name, span })
 }
 
 // `named` is the shot that has this name, if there is one.
@@ -96,15 +53,15 @@ pub fn RenderedList.add(edit self, name: Str, named: Shot?, span: Span, kind: Ki
   claim if succeeds {
     every other: Text, number: Int {
       is_inside = named is some(shot) and shot.first <= number <= shot.last
-      @has_stray(other, number)
-        == ((old self).has_stray(other, number)
+      @strays.has(other, number)
+        == ((old self).strays.has(other, number)
           or (other == name and span.has(number) and not is_inside))
     }
   }
 
-  shot = named else return @add_strays(name, span)
-  @add_strays(name, span.between(span.first, shot.first - 1))
-  @add_strays(name, span.between(shot.last + 1, span.last))
+  shot = named else return @strays.add(name, span)
+  @strays.add(name, span.between(span.first, shot.first - 1))
+  @strays.add(name, span.between(shot.last + 1, span.last))
   if span.between(shot.first, shot.last) is some(inside) {
     @marks.push(Mark { kind, run: Run { shot, span: inside } })
   }
@@ -257,67 +214,4 @@ pub fn RenderedList.frames(self) -> Set<Frame> {
 
   frames.remove_all(@taken_back(frames))
   frames
-}
-
-// To be listed like other frames, strays get a stand-in shot for each of `names`.
-pub data Strays { names: List<Text> = [], frames: Set<Frame> = Set() }
-
-fn stand_in(id: Size) -> Shot { Shot { id, first: 0, last: 999_999_999 } }
-
-// Whether these are just the list's strays, each of them once, with their names in byte order.
-pub spec fn Strays.are_of(self, rendered: RenderedList) -> Bool {
-  (every later in 1..@names.size { @names[later - 1] < @names[later] })
-    and (every frame in @frames {
-      frame.shot == stand_in(frame.shot.id)
-        and frame.shot.id < @names.size
-        and rendered.has_stray(@names[frame.shot.id], frame.number)
-    })
-    and every name: Text, number: Int {
-      if rendered.has_stray(name, number) { @has(name, number) }
-    }
-}
-
-pub spec fn Strays.has(self, name: Text, number: Int) -> Bool {
-  any id, known in @names {
-    known == name and @frames.has(Frame { shot: stand_in(id), number })
-  }
-}
-
-pub fn RenderedList.strays(self) -> Strays {
-  claim result.are_of(self)
-
-  sorted = @stray_runs.sorted_by(run => run.name[..])
-  var strays = Strays {}
-  for index, run in sorted {
-    invariant strays.names.last() == sorted[..index].last()?.name
-    invariant every frame in strays.frames {
-      frame.shot == stand_in(frame.shot.id)
-        and frame.shot.id < strays.names.size
-        and @has_stray(strays.names[frame.shot.id], frame.number)
-    }
-
-    invariant every done in sorted[..index] {
-      every number: Int {
-        if done.span.has(number) { strays.has(done.name, number) }
-      }
-    }
-
-    spec before = strays
-    if strays.names.last() != run.name { strays.names.push(run.name) }
-    shot = stand_in(strays.names.size - 1)
-    strays.frames.extend(Run { shot, span: run.span }.frames())
-    prove every name: Text, number: Int {
-      if before.has(name, number) { strays.has(name, number) }
-    }
-
-    prove every number: Int {
-      if run.span.has(number) { strays.frames.has(Frame { shot, number }) }
-    }
-
-    prove every number: Int {
-      if run.span.has(number) { strays.has(run.name, number) }
-    }
-  }
-
-  strays
 }

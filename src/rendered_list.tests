@@ -1,3 +1,5 @@
+import ./strays { TooManyStrays }
+
 const chase = Shot { id: 0, first: 10, last: 29 }
 const fall = Shot { id: 1, first: 10, last: 29 }
 
@@ -71,13 +73,4 @@ test "the limit on strays counts repeats, and both sides of a shot, but not its 
 
   rendered.add("chase", chase, Span { first: 10, last: 30, step: 3 })
   expect rendered.add("chase", chase, Span { first: 9, last: 9 }) fails TooManyStrays {}
-}
-
-test "strays' names are in byte order" {
-  var rendered = RenderedList()
-  for name in ["é", "a9", "Z", "a10", "a", "Z"] {
-    rendered.add(name, none, Span { first: 1, last: 1 })
-  }
-
-  expect rendered.strays().names == ["Z", "a", "a10", "a9", "é"]
 }

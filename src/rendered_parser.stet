@@ -2,10 +2,11 @@
 import ./cut_list { CutList }
 import ./line_format
 import ./mistake { Mistake }
-import ./rendered_list { Kind, RenderedList, TooManyStrays, max_strays }
+import ./rendered_list { Kind, RenderedList }
 import ./shot { FrameNumber, Shot }
 import ./shot_index { ShotIndex }
 import ./span { Span, Step }
+import ./strays { TooManyStrays, max_strays }
 
 // What one line names. `shot` is the shot that has this name, if there is one.
 data Entry { kind: Kind, name: Str, shot: Shot?, spans: List<Span> }

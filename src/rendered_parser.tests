@@ -43,7 +43,7 @@ fn joined(parts: [Part]) -> Text { parts.map(part => part.written).join("/") }
 fn frames_and_strays(text: Str, shot_names: List<Text>) -> (Text, Text)? {
   shots = List.filled_by(shot_names.size, id => Shot { id, first: 1, last: 1 })
   rendered = parse(text, CutList { shots, shot_names }) catch _ { return none }
-  strays = rendered.strays()
+  strays = rendered.strays.layout()
   (report.list(rendered.frames(), shot_names), report.list(strays.frames, strays.names))
 }
 

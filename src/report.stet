@@ -5,8 +5,8 @@ import ./frame_ranges { Line }
 import ./holes { Showing }
 import ./mapping
 import ./playhead { Ticks }
-import ./rendered_list { Strays }
 import ./shot { Frame, Shot }
+import ./strays
 import ./timeline { Timeline }
 
 spec fn name_of(shot: Shot, shot_names: [Text]) -> [u8] { (shot_names.get(shot.id) else "").bytes }
@@ -120,11 +120,11 @@ pub fn differences(comparison: Comparison, shot_names: [Text]) -> Text {
     + section("rendered needlessly", comparison.needless, shot_names)
 }
 
-pub spec fn is_report_of_strays(text: [u8], found: Strays) -> Bool {
+pub spec fn is_report_of_strays(text: [u8], found: strays.Layout) -> Bool {
   is_section(text, "not in any shot", found.frames, found.names)
 }
 
-pub fn strays(found: Strays) -> Text {
+pub fn stray_section(found: strays.Layout) -> Text {
   claim is_report_of_strays(result, found)
 
   section("not in any shot", found.frames, found.names)

@@ -1,0 +1,33 @@
+// Frames of one shot, as a rendered list gives them.
+import ./shot { Frame, Shot }
+import ./span { Span }
+
+// A Span is only numbers, and a Run gives them a shot. Both are read, and may end between steps,
+// whereas a frame_ranges.Range is made for printing, and always holds its last frame.
+pub data Run { shot: Shot, span: Span }
+
+pub fn Run.has(self, frame: Frame) -> Bool { frame.shot == @shot and @span.has(frame.number) }
+
+pub fn Run.frames(self) -> List<Frame> {
+  claim every frame: Frame { result.has(frame) == @has(frame) }
+
+  numbers = @span.numbers()
+  frames = numbers.map(number => Frame { shot: @shot, number })
+  prove every frame: Frame {
+    frames.has(frame) == (frame.shot == @shot and numbers.has(frame.number))
+  }
+
+  frames
+}
+
+// Returns those of `frames` that it has.
+pub fn Run.among(self, frames: Set<Frame>) -> List<Frame> {
+  claim every frame: Frame { result.has(frame) == (frames.has(frame) and @has(frame)) }
+
+  // A run may be far longer than any cut, so go through whichever is smaller.
+  if @span.size() > frames.size {
+    frames.filter_map(frame => if @has(frame) { frame } else { none })
+  } else {
+    @frames().filter(frame => frames.has(frame))
+  }
+}
