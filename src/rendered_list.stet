@@ -96,8 +96,9 @@ fn RenderedList.joined_runs(self, kind: Kind) -> List<Run> {
   runs
 }
 
-// Returns those of `wanted` that no line has rendered, even before a retake.
-fn RenderedList.never_rendered(self, take wanted: Set<Frame>) -> Set<Frame> {
+// Returns those of `wanted` that no line has rendered. One that was rendered and then taken back
+// isn't among them.
+fn RenderedList.with_no_render_mark(self, take wanted: Set<Frame>) -> Set<Frame> {
   claim every frame: Frame {
     result.has(frame) == ((old wanted).has(frame) and not @ever_marks(frame, :render))
   }
@@ -109,12 +110,7 @@ fn RenderedList.never_rendered(self, take wanted: Set<Frame>) -> Set<Frame> {
         == ((old wanted).has(frame) and not runs[..index].any(done => done.has(frame)))
     }
 
-    // A run may be far longer than any cut, so go through whichever is smaller.
-    if run.span.size() > wanted.size {
-      wanted.retain(frame => not run.has(frame))
-    } else {
-      for frame in run.frames() { wanted.swap_remove(frame) }
-    }
+    run.remove_from(edit wanted)
   }
 
   wanted
@@ -189,9 +185,9 @@ pub fn RenderedList.lacking(self, take wanted: Set<Frame>) -> Set<Frame> {
   claim every frame in old wanted { result.has(frame) or @ever_marks(frame, :render) }
 
   // This saves a copy of `wanted`.
-  if @marks.all(mark => mark.kind == :render) { return @never_rendered(wanted) }
+  if @marks.all(mark => mark.kind == :render) { return @with_no_render_mark(wanted) }
 
-  missing = @never_rendered(wanted)
+  missing = @with_no_render_mark(wanted)
   taken = @taken_back(wanted.difference(missing))
   missing.union(taken)
 }

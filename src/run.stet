@@ -20,14 +20,29 @@ pub fn Run.frames(self) -> List<Frame> {
   frames
 }
 
+// A run may be far longer than any cut, so the functions below go through whichever is smaller.
+fn Run.outnumbers(self, frames: Set<Frame>) -> Bool { @span.size() > frames.size }
+
 // Returns those of `frames` that it has.
 pub fn Run.among(self, frames: Set<Frame>) -> List<Frame> {
   claim every frame: Frame { result.has(frame) == (frames.has(frame) and @has(frame)) }
 
-  // A run may be far longer than any cut, so go through whichever is smaller.
-  if @span.size() > frames.size {
+  if @outnumbers(frames) {
     frames.filter_map(frame => if @has(frame) { frame } else { none })
   } else {
     @frames().filter(frame => frames.has(frame))
+  }
+}
+
+// This is quicker than removing what `among` returns, which looks each frame up once more.
+pub fn Run.remove_from(self, edit frames: Set<Frame>) {
+  claim every frame: Frame {
+    frames.has(frame) == ((old frames).has(frame) and not @has(frame))
+  }
+
+  if @outnumbers(frames) {
+    frames.retain(frame => not @has(frame))
+  } else {
+    for frame in @frames() { frames.swap_remove(frame) }
   }
 }
