@@ -18,7 +18,7 @@ pub fn Comparison.new(wanted: RenderList, rendered: Set<Frame>) -> Comparison {
     result.needless.has(frame) == (rendered.has(frame) and not wanted.frames.has(frame))
   }
 
-  // **Safe to delete.** A frame that's on screen is never called needless.
+  // A frame that's on screen is never called needless.
   claim every frame in result.needless { not wanted.on_screen.has(frame) }
 
   // The lists are said to agree just when they have the same frames.

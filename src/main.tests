@@ -143,19 +143,19 @@ fn expanded(result: CommandResult) -> CommandResult {
 }
 
 // What `expand_ranges` should give for these frames.
-fn in_full(cuts: CutList, frames: Set<Frame>, indent: Str = "") -> Text {
+fn in_full(cuts: CutList, frames: Set<Frame>, prefix: Str = "") -> Text {
   var text = ""
   for index, shot in cuts.shots {
     numbers = frames.filter(frame => frame.shot == shot).map(frame => frame.number).sorted()
     if numbers.is_empty() { continue }
-    text.add("{indent}{cuts.shot_names[index]} {numbers.map(number => "{number}").join(",")}\n")
+    text.add("{prefix}{cuts.shot_names[index]} {numbers.map(number => "{number}").join(",")}\n")
   }
 
   text
 }
 
 fn under_heading(heading: Str, cuts: CutList, frames: Set<Frame>) -> Text {
-  "{heading}: {frames.size.with_noun("frame")}\n" + in_full(cuts, frames, indent: "  ")
+  "{heading}: {frames.size.with_noun("frame")}\n" + in_full(cuts, frames, prefix: "  ")
 }
 
 fn three_headings(

@@ -53,36 +53,37 @@ pub fn frames(clips: [Clip], shot_names: [Text]) -> Text {
   numbered_lines(all, shot_names)
 }
 
-spec fn spelling(line: Line, shot_names: [Text], indent: [u8]) -> [u8] {
+spec fn spelling(line: Line, shot_names: [Text], prefix: [u8]) -> [u8] {
   ranges = line.ranges.map(range => range.spelling()).join(",")
-  indent + name_of(line.shot, shot_names) + " " + ranges + "\n"
+  prefix + name_of(line.shot, shot_names) + " " + ranges + "\n"
 }
 
 // Whether the text has ranges for just these frames, each of them after its own shot's name.
-pub spec fn is_list_of(text: [u8], wanted: Set<Frame>, shot_names: [Text], indent: [u8]) -> Bool {
+pub spec fn is_list_of(text: [u8], wanted: Set<Frame>, shot_names: [Text], prefix: [u8]) -> Bool {
   any lines: List<Line> {
     frame_ranges.hold_just(lines, wanted)
-      and text == lines.flat_map(line => spelling(line, shot_names, indent))
+      and text == lines.flat_map(line => spelling(line, shot_names, prefix))
   }
 }
 
-fn shot_line(line: Line, shot_names: [Text], indent: Str) -> Text {
-  claim result == spelling(line, shot_names, indent)
+fn shot_line(line: Line, shot_names: [Text], prefix: Str) -> Text {
+  claim result == spelling(line, shot_names, prefix)
 
   written = line.ranges.map(range => range.text()).join(",")
-  "{indent}{shot_names[line.shot.id]} {written}\n"
+  "{prefix}{shot_names[line.shot.id]} {written}\n"
 }
 
-// A line of ranges for each shot that has any of these frames.
-pub fn list(wanted: Set<Frame>, shot_names: [Text], indent: Str = "") -> Text {
-  claim is_list_of(result, wanted, shot_names, indent)
+// A line of ranges for each shot that has any of these frames. Each starts with `prefix`, such as
+// an indent or a hole's timecodes.
+pub fn list(wanted: Set<Frame>, shot_names: [Text], prefix: Str = "") -> Text {
+  claim is_list_of(result, wanted, shot_names, prefix)
 
   lines = frame_ranges.by_shot(wanted)
   var text = ""
   for index, line in lines {
-    invariant text == lines[..index].flat_map(done => spelling(done, shot_names, indent))
+    invariant text == lines[..index].flat_map(done => spelling(done, shot_names, prefix))
 
-    text.add(shot_line(line, shot_names, indent))
+    text.add(shot_line(line, shot_names, prefix))
   }
 
   text
@@ -99,7 +100,7 @@ spec fn is_section(text: [u8], title: [u8], found: Set<Frame>, shot_names: [Text
 fn section(title: Str, found: Set<Frame>, shot_names: [Text]) -> Text {
   claim is_section(result, title, found, shot_names)
 
-  "{title}: {found.size.with_noun("frame", "frames")}\n" + list(found, shot_names, indent: "  ")
+  "{title}: {found.size.with_noun("frame", "frames")}\n" + list(found, shot_names, prefix: "  ")
 }
 
 // Whether the text has each kind of difference under its own heading, and nothing else.
