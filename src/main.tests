@@ -7,14 +7,16 @@ import ./old_model
 import ./shot { Frame }
 import ./writer { Style }
 
-// Runs a test's commands on a machine that has these lines in the file `cut`.
-fn with_cut_list(lines: [Str], scene: fn()) {
+// Runs a test's commands on a machine that has a cut list's lines in the file `cut`, and a rendered
+// list in the file `done`.
+fn with_files(lines: [Str], rendered: Str = "", scene: fn()) {
   text = lines.join("\n")
-  scenarios.run(main, autostart: false, files: [("cut", text.bytes)], scene)
+  files = [("cut", text.bytes), ("done", rendered.bytes)]
+  scenarios.run(main, autostart: false, files: files, scene)
 }
 
 test "each clip of the final cut starts on a whole frame" with scenarios {
-  with_cut_list(
+  with_files(
     ["shot a 1-3", "shot b 11-13", "final", "clip a speed 2", "clip b reverse speed 2"],
     () => {
       expect run_command("frames cut") == CommandResult { stdout: "0 a 1\n1 a 3\n2 b 13\n3 b 11\n" }
@@ -26,13 +28,13 @@ test "the list has a line for each shot that's used, in the order declared" with
   lines = [
     "shot a 1-9", "shot unused 1-9", "shot b 1-3", "final", "clip b", "clip a speed 2", "clip b",
   ]
-  with_cut_list(lines, () => {
+  with_files(lines, () => {
     expect run_command("list cut") == CommandResult { stdout: "a 1-9x2\nb 1-3\n" }
   })
 }
 
 test "there are 8 spare frames at a cut, unless --spare says otherwise" with scenarios {
-  with_cut_list(["rate 24", "shot a 0-99", "final", "clip a 00:00:01:00 00:00:02:00"], () => {
+  with_files(["rate 24", "shot a 0-99", "final", "clip a 00:00:01:00 00:00:02:00"], () => {
     expect run_command("list cut") == CommandResult { stdout: "a 16-55\n" }
     expect run_command("list cut --spare 0") == CommandResult { stdout: "a 24-47\n" }
     expect run_command("list cut --spare -1").exit_code == 2
@@ -40,20 +42,14 @@ test "there are 8 spare frames at a cut, unless --spare says otherwise" with sce
 }
 
 test "compare exits with 0 if the lists agree" with scenarios {
-  with_cut_list(["shot a 1-9", "final", "clip a reverse"], () => {
-    stdout = """
-      never rendered, on screen: 0 frames
-      never rendered, spare: 0 frames
-      rendered needlessly: 0 frames
-
-      """
-    expect run_command("compare cut") == CommandResult { stdout }
+  with_files(["shot a 1-9", "final", "clip a reverse"], () => {
+    expect run_command("compare cut") == CommandResult { stdout: no_differences }
   })
 }
 
 // The exact speed is 3, which shows 10, 13, 16 and 19. The old mapping shows 10, 12, 16 and 18.
 test "compare names the frames that were missed or wasted, and exits with 1" with scenarios {
-  with_cut_list(
+  with_files(
     ["rate 24", "shot a 0-99", "final", "clip a 00:00:00:10 00:00:00:20 speed 2 speed 1.5"],
     () => {
       stdout = """
@@ -72,7 +68,7 @@ test "compare names the frames that were missed or wasted, and exits with 1" wit
 
 test "compare doesn't drop a byte order mark from a name, which would name another shot"
     with scenarios {
-  with_cut_list(
+  with_files(
     ["shot a 1-3", "shot \u{feff}a 1-3", "final", "clip \u{feff}a speed 3 speed 1/3"],
     () => {
       expect run_command("compare cut --spare 0").stdout.lines()[1] == "  \u{feff}a 2-3"
@@ -81,7 +77,7 @@ test "compare doesn't drop a byte order mark from a name, which would name anoth
 }
 
 test "a failure of the old mapping stops compare, but not list" with scenarios {
-  with_cut_list(["shot a 1-9", "final", "clip a speed 9000000/1 speed 1/9000000"], () => {
+  with_files(["shot a 1-9", "final", "clip a speed 9000000/1 speed 1/9000000"], () => {
     stderr = "retime: the old mapping failed: ValueError: it makes the final cut longer than 5,184,000 frames\n"
     expect run_command("compare cut") == CommandResult { exit_code: 2, stderr }
     expect run_command("list cut") == CommandResult { stdout: "a 1-9\n" }
@@ -89,22 +85,19 @@ test "a failure of the old mapping stops compare, but not list" with scenarios {
 }
 
 test "a mistake or a missing file exits with 2" with scenarios {
-  with_cut_list(
-    ["rate 24", "shot a 1-3", "final", "clip a", "clip a 00:00:00:00 00:00:00:04"],
-    () => {
-      expect run_command("frames cut") == CommandResult {
-        exit_code: 2,
-        stderr: "retime: line 5: the out point is 4 frames in, but the source lasts 3\n",
-      }
+  with_files(["rate 24", "shot a 1-3", "final", "clip a", "clip a 00:00:00:00 00:00:00:04"], () => {
+    expect run_command("frames cut") == CommandResult {
+      exit_code: 2,
+      stderr: "retime: line 5: the out point is 4 frames in, but the source lasts 3\n",
+    }
 
-      expect run_command("frames x")
-        == CommandResult { exit_code: 2, stderr: "retime: \"x\": no such file or folder\n" }
-    },
-  )
+    expect run_command("frames x")
+      == CommandResult { exit_code: 2, stderr: "retime: \"x\": no such file or folder\n" }
+  })
 }
 
 test "a reader that goes away ends the tool with 141" with scenarios {
-  with_cut_list(["shot a 1-3", "final", "clip a"], () => {
+  with_files(["shot a 1-3", "final", "clip a"], () => {
     process = start_command("frames cut")
     process.close_output()
     expect process.wait_for_exit(1m) == 141
@@ -181,7 +174,7 @@ test "each command prints what the models say, for a generated text" (
   cuts = plan.cut_list()
   spare = Int(drawn) % 10
   watched = model.watch(cuts)
-  with_cut_list([style.write(cuts)], () => {
+  with_files([style.write(cuts)], () => {
     var stdout = ""
     for position, seen in watched {
       stdout.add("{position} {cuts.shot_names[seen.frame.shot.id]} {seen.frame.number}\n")
@@ -204,7 +197,7 @@ test "each command prints what the models say, for a generated text" (
 
 test "a clip with colons is refused on a shot that starts at a semicolon" with scenarios {
   command = each("list cut --spare 0", "compare cut --spare 0", "frames cut")
-  with_cut_list(
+  with_files(
     ["rate 29.97", "shot a 1-200 at 01:00:00;00", "final", "clip a 01:00:00:00 01:00:01:00"],
     () => {
       stderr = "retime: line 4: 01:00:00:00 is non-drop, but has to be drop-frame like 01:00:00;00 on line 2\n"
@@ -214,7 +207,7 @@ test "a clip with colons is refused on a shot that starts at a semicolon" with s
 }
 
 test "the same clip with semicolons lists the shot's first second" with scenarios {
-  with_cut_list(
+  with_files(
     ["rate 29.97", "shot a 1-200 at 01:00:00;00", "final", "clip a 01:00:00;00 01:00:01;00"],
     () => {
       expect run_command("list cut --spare 0") == CommandResult { stdout: "a 1-30\n" }
@@ -224,7 +217,7 @@ test "the same clip with semicolons lists the shot's first second" with scenario
 
 test "an out point of the other kind is refused as a mix, though it's also past the shot's end"
     with scenarios {
-  with_cut_list(
+  with_files(
     [
       "rate 29.97",
       "shot a 1-{each(200, 30)} at 01:00:00;00",
@@ -239,7 +232,7 @@ test "an out point of the other kind is refused as a mix, though it's also past 
 }
 
 test "a clip with semicolons is refused on a shot that starts at a colon" with scenarios {
-  with_cut_list(
+  with_files(
     ["rate 59.94", "shot a 1001-1600 at 01:00:00:00", "final", "clip a 01:00:00;00 01:00:01;00"],
     () => {
       stderr = "retime: line 4: 01:00:00;00 is drop-frame, but has to be non-drop like 01:00:00:00 on line 2\n"
@@ -258,7 +251,7 @@ test "two clips of one sequence can't differ in kind" with scenarios {
     "clip s 00:01:00;02 00:01:00;05",
     "clip s 00:02:00:00 00:02:00:03",
   ]
-  with_cut_list(lines, () => {
+  with_files(lines, () => {
     stderr = "retime: line 7: 00:02:00:00 is non-drop, but has to be drop-frame like 00:01:00;02 on line 6\n"
     expect run_command("list cut --spare 0") == CommandResult { exit_code: 2, stderr }
   })
@@ -277,17 +270,10 @@ test "shots, sequences and holds may differ in kind from each other" with scenar
     "clip b 00:01:00:02 00:01:00:04",
     "clip s 00:01:00;02 00:01:00;04",
   ]
-  with_cut_list(lines, () => {
+  with_files(lines, () => {
     stdout = "0 a 1003\n1 a 1004\n2 a 1004\n3 b 5\n4 b 6\n5 c 1811\n6 c 1812\n"
     expect run_command("frames cut") == CommandResult { stdout }
   })
-}
-
-// As `with_cut_list`, with a rendered list in the file `done`.
-fn with_rendered(lines: [Str], rendered: Str, scene: fn()) {
-  text = lines.join("\n")
-  files = [("cut", text.bytes), ("done", rendered.bytes)]
-  scenarios.run(main, autostart: false, files: files, scene)
 }
 
 const trailer = """
@@ -316,7 +302,7 @@ const last_night = """
   """
 
 test "list leaves out what's rendered, and still has the whole cut's spare frames" with scenarios {
-  with_rendered([trailer], last_night, () => {
+  with_files([trailer], last_night, () => {
     expect run_command("list cut --rendered done --spare 2")
       == CommandResult { stdout: "chase 1031-1037x3,1071-1072\nfall 1002\n" }
     expect run_command("frames cut --rendered done")
@@ -347,7 +333,7 @@ test "compare sets the render list against what's rendered, and then gives the s
     a.1021.exr
 
     """
-  with_rendered(lines, rendered, () => {
+  with_files(lines, rendered, () => {
     stdout = """
       never rendered, on screen: 1 frame
         a 1011
@@ -376,7 +362,7 @@ const no_differences = """
 
 test "compare exits with 0 if just the render list is rendered, and with 1 for a stray"
     with scenarios {
-  with_rendered(["rate 24", "shot a 1-10", "final", "clip a speed 3"], "a 1-10x3\n", () => {
+  with_files(["rate 24", "shot a 1-10", "final", "clip a speed 3"], "a 1-10x3\n", () => {
     expect run_command("compare cut --rendered done --spare 0")
       == CommandResult { stdout: no_differences + "not in any shot: 0 frames\n" }
 
@@ -390,13 +376,13 @@ test "compare exits with 0 if just the render list is rendered, and with 1 for a
 
 test "compare with a rendered list doesn't run the old mapping, which would fail here"
     with scenarios {
-  with_rendered(["shot a 1-9", "final", "clip a speed 9000000/1 speed 1/9000000"], "a 1-9", () => {
+  with_files(["shot a 1-9", "final", "clip a speed 9000000/1 speed 1/9000000"], "a 1-9", () => {
     expect run_command("compare cut --rendered done").exit_code == 0
   })
 }
 
 test "holes prints each stretch that won't play, and exits with 1" with scenarios {
-  with_rendered([trailer], last_night, () => {
+  with_files([trailer], last_night, () => {
     stdout = "01:00:01:08 01:00:01:11 chase 1031-1037x3\n01:00:02:21 01:00:02:22 fall 1002\n"
     expect run_command("holes cut --rendered done") == CommandResult { exit_code: 1, stdout }
   })
@@ -414,7 +400,7 @@ test "holes are in drop-frame if the final cut is, and end at cuts but not at ho
     "clip s hold 00:00:00:01 for 2",
     "clip a 00:00:01:00 00:00:01:04 reverse speed 1/2",
   ]
-  with_rendered(lines, "a 1,32\n", () => {
+  with_files(lines, "a 1,32\n", () => {
     stdout = """
       01:00:59;27 01:01:00;03 a 2-3
       01:01:00;03 01:01:00;06 a 4-6
@@ -427,7 +413,7 @@ test "holes are in drop-frame if the final cut is, and end at cuts but not at ho
 }
 
 test "with an empty rendered list, a clip is one hole, even past midnight" with scenarios {
-  with_rendered(
+  with_files(
     ["rate 25", "shot a 1-10", "final at 23:59:59:22", "clip a reverse speed 2"],
     "",
     () => {
@@ -438,7 +424,7 @@ test "with an empty rendered list, a clip is one hole, even past midnight" with 
 }
 
 test "holes needs a rendered list, and takes no spare frames" with scenarios {
-  with_rendered([trailer], last_night, () => {
+  with_files([trailer], last_night, () => {
     expect run_command("holes cut")
       == CommandResult { exit_code: 2, stderr: "retime: --rendered is needed (see --help)\n" }
     expect run_command("holes cut --rendered done --spare 0")
@@ -447,34 +433,28 @@ test "holes needs a rendered list, and takes no spare frames" with scenarios {
 }
 
 test "holes needs a rate, and says so before it reads the rendered list" with scenarios {
-  with_rendered(["shot a 1-10", "final", "clip a"], each("a 1-4\n", "a 9-6\n"), () => {
+  with_files(["shot a 1-10", "final", "clip a"], each("a 1-4\n", "a 9-6\n"), () => {
     stderr = "retime: holes needs a cut list with a rate line, to write its timecodes\n"
     expect run_command("holes cut --rendered done") == CommandResult { exit_code: 2, stderr }
   })
 }
 
 test "an error in the rendered list names the file, and the line if there is one" with scenarios {
-  command = each("list", "compare", "holes")
-  with_rendered(["rate 24", "shot a 1-10", "final", "clip a"], "a 1-4\n\na 9-6\n", () => {
-    stderr = "retime: \"done\": line 3: the range 9-6 runs downward\n"
-    expect run_command("{command} cut --rendered done") == CommandResult { exit_code: 2, stderr }
-    expect run_command("{command} cut --rendered x")
+  with_files(["rate 24", "shot a 1-10", "final", "clip a"], "a 1-4\n\na 9-6\n", () => {
+    expect_refusal(3, "the range 9-6 runs downward")
+    expect run_command("{each("list", "compare", "holes")} cut --rendered x")
       == CommandResult { exit_code: 2, stderr: "retime: \"x\": no such file or folder\n" }
   })
 }
 
 test "a mistake in the cut list comes first, even one that takes mapping to find" with scenarios {
   command = each("list", "compare", "holes")
-  with_rendered(
-    ["rate 24", "shot a 1-3", "final", "clip a 00:00:00:00 00:00:00:04"],
-    "a 9-6",
-    () => {
-      expect run_command("{command} cut --rendered {each("done", "x")}") == CommandResult {
-        exit_code: 2,
-        stderr: "retime: line 4: the out point is 4 frames in, but the source lasts 3\n",
-      }
-    },
-  )
+  with_files(["rate 24", "shot a 1-3", "final", "clip a 00:00:00:00 00:00:00:04"], "a 9-6", () => {
+    expect run_command("{command} cut --rendered {each("done", "x")}") == CommandResult {
+      exit_code: 2,
+      stderr: "retime: line 4: the out point is 4 frames in, but the source lasts 3\n",
+    }
+  })
 }
 
 // With 2 spare frames, its render list is chase 1023-1025,1028-1043x3,1046-1048 and all of wave.
@@ -495,7 +475,7 @@ test "list prints a retake's frames, until they're rendered again" with scenario
     retake wave 1010-1014,1020 # flicker
 
     """
-  with_rendered([short_chase], rendered, () => {
+  with_files([short_chase], rendered, () => {
     stdout = "wave 1010-1014,1020\n"
     expect run_command("list cut --rendered done --spare 2") == CommandResult { stdout }
 
@@ -514,7 +494,7 @@ test "list only prints those frames of a retake that are in the render list" wit
     retake wave 1024
 
     """
-  with_rendered([short_chase], rendered, () => {
+  with_files([short_chase], rendered, () => {
     expect run_command("list cut --rendered done --spare 2")
       == CommandResult { stdout: "chase 1023-1025,1028-1034x3\nwave 1023-1024\n" }
   })
@@ -524,7 +504,7 @@ test "a retake leaves holes where its frames are on screen" with scenarios {
   var rendered = "wave 1001-1024\n"
   for number in 1025..=1046 by 3 { rendered.add("v1/chase.{number}.exr\n") }
   rendered.add("retake chase 1028-1036x6\nretake wave 1024\n")
-  with_rendered([short_chase], rendered, () => {
+  with_files([short_chase], rendered, () => {
     stdout = """
       01:00:00:23 01:00:01:00 wave 1024
       01:00:01:01 01:00:01:02 chase 1028
@@ -536,7 +516,7 @@ test "a retake leaves holes where its frames are on screen" with scenarios {
 }
 
 test "compare calls a retake's frames never rendered, and none of them needless" with scenarios {
-  with_rendered([short_chase], "wave 1001-1024\nchase 1023-1048\nretake chase 1023-1043\n", () => {
+  with_files([short_chase], "wave 1001-1024\nchase 1023-1048\nretake chase 1023-1043\n", () => {
     stdout = """
       never rendered, on screen: 7 frames
         chase 1025-1043x3
@@ -561,7 +541,7 @@ test "compare refuses a retake's misspelt name, and shows its frames past the sh
     retake wave 1024-1026
 
     """
-  with_rendered([short_chase], rendered, () => {
+  with_files([short_chase], rendered, () => {
     expect_refusal(3, "no shot is named chsae")
 
     write_file("done", rendered.replace("retake chsae 1025-1026\n", ""))
@@ -580,7 +560,7 @@ test "compare refuses a retake's misspelt name, and shows its frames past the sh
 }
 
 test "a shot that's called retake can be sent back too" with scenarios {
-  lines = ["shot retake 1-10", "shot wave 1-4", "final", "clip retake", "clip wave"]
+  lines = ["rate 24", "shot retake 1-10", "shot wave 1-4", "final", "clip retake", "clip wave"]
   rendered = """
     retake 1-6
     ./retake shots/wave.1.exr
@@ -589,31 +569,21 @@ test "a shot that's called retake can be sent back too" with scenarios {
     retake retake 2-3 # see out/retake.2.exr
 
     """
-  with_rendered(lines, rendered, () => {
+  with_files(lines, rendered, () => {
     expect run_command("list cut --rendered done --spare 0")
       == CommandResult { stdout: "retake 2-3,7-9\nwave 3-4\n" }
 
     write_file("done", "retake 1-6\nretake shots/wave.1.exr\nretake retake 2-3\n")
-    expect run_command("list cut --rendered done --spare 2") == CommandResult {
-      exit_code: 2,
-      stderr: "retime: \"done\": line 2: expected retake NAME RANGES\n",
-    }
+    expect_refusal(2, "expected retake NAME RANGES")
   })
 }
 
 test "a word after a retake is refused, and so is a space in a path's name" with scenarios {
-  or_path = "or a path that ends with NAME.NUMBER.EXTENSION"
-  with_rendered([short_chase], "wave 1001-1024\nretake wave 1010-1014 flicker\n", () => {
-    expect run_command("list cut --rendered done --spare 2") == CommandResult {
-      exit_code: 2,
-      stderr: "retime: \"done\": line 2: expected retake NAME RANGES\n",
-    }
+  with_files([short_chase], "wave 1001-1024\nretake wave 1010-1014 flicker\n", () => {
+    expect_refusal(2, "expected retake NAME RANGES")
 
     write_file("done", "wave 1001-1024\nretake wave 1010\nout/chase copy.1025.exr\n")
-    expect run_command("list cut --rendered done --spare 2") == CommandResult {
-      exit_code: 2,
-      stderr: "retime: \"done\": line 3: expected NAME RANGES, {or_path}\n",
-    }
+    expect_refusal(3, "expected NAME RANGES, or a path that ends with NAME.NUMBER.EXTENSION")
   })
 }
 
@@ -631,7 +601,7 @@ const all_of_trailer =
 
 test "a retake that ends in a path is refused" with scenarios {
   retake = each("retake out/chase.1028.exr", "retake chase 1028 see out/chase.1028.exr")
-  with_rendered([trailer], all_of_trailer + retake, () => {
+  with_files([trailer], all_of_trailer + retake, () => {
     expect_refusal(4, "expected retake NAME RANGES")
   })
 }
@@ -643,27 +613,27 @@ test "a mistyped retake is refused" with scenarios {
     ("retake flashback 1-10", "no shot is named flashback"),
     ("retake 1028-1040", "expected retake NAME RANGES, but there's no name before 1028-1040"),
   )
-  with_rendered([trailer], all_of_trailer + retake, () => expect_refusal(4, message))
+  with_files([trailer], all_of_trailer + retake, () => expect_refusal(4, message))
 }
 
 const one_second = "rate 24\nshot chase 1001-1120\nfinal\nclip chase 00:00:01:00 00:00:02:00"
 
 test "a retake's range may be partly outside its shot, but can't step over it" with scenarios {
   rendered = "chase 1001-1120\nretake chase 990-1001\nretake chase 1028,1000-1121x121\n"
-  with_rendered([one_second], rendered, () => {
+  with_files([one_second], rendered, () => {
     expect_refusal(3, "1000-1121x121 names no frame of chase, which has 1001-1120")
   })
 }
 
 test "a misspelt name is still a stray on a line that's no retake" with scenarios {
-  with_rendered([one_second], "chase 1001-1120\nchsae 1028\nretake 1028-1040\n", () => {
+  with_files([one_second], "chase 1001-1120\nchsae 1028\nretake 1028-1040\n", () => {
     expect_refusal(3, "expected retake NAME RANGES, but there's no name before 1028-1040")
   })
 }
 
 test "a second --rendered is refused, in either order or with the same file" with scenarios {
   stderr = "retime: --rendered was given twice (see --help)\n"
-  with_rendered([trailer], all_of_trailer, () => {
+  with_files([trailer], all_of_trailer, () => {
     write_file("retakes", "retake chase 1028\n")
     for command in ["list", "compare", "holes"] {
       for files in ["retakes --rendered done", "done --rendered=retakes", "done --rendered done"] {
@@ -676,7 +646,7 @@ test "a second --rendered is refused, in either order or with the same file" wit
 
 test "a second --spare is refused, even with the same value" with scenarios {
   stderr = "retime: --spare was given twice (see --help)\n"
-  with_cut_list([trailer], () => {
+  with_files([trailer], () => {
     expect run_command("{each("list", "compare")} --spare 8 cut {each("--spare 0", "--spare=8")}")
       == CommandResult { exit_code: 2, stderr }
   })
@@ -684,7 +654,7 @@ test "a second --spare is refused, even with the same value" with scenarios {
 
 test "a speed that lacks its % is refused" with scenarios {
   command = each("list cut", "compare cut", "frames cut", "holes cut --rendered done")
-  with_rendered([trailer.replace("200%", "200")], all_of_trailer, () => {
+  with_files([trailer.replace("200%", "200")], all_of_trailer, () => {
     stderr = "retime: line 6: a speed of 10 or more has to be written as 200% or 200/1\n"
     expect run_command(command) == CommandResult { exit_code: 2, stderr }
   })
@@ -694,7 +664,7 @@ test "a bare speed is refused from 10 up, even in a clip that's never used" with
   lines = [
     "shot a 1-100", "sequence unused", "clip a speed 9.99", "clip a speed 10", "final", "clip a",
   ]
-  with_cut_list(lines, () => {
+  with_files(lines, () => {
     stderr = "retime: line 4: a speed of 10 or more has to be written as 10% or 10/1\n"
     expect run_command("list cut") == CommandResult { exit_code: 2, stderr }
   })
@@ -702,7 +672,7 @@ test "a bare speed is refused from 10 up, even in a clip that's never used" with
 
 test "a percentage or a ratio may be 10 or more" with scenarios {
   shots = "shot a 1-30\nshot b 1-30\nshot c 1-500"
-  with_cut_list(
+  with_files(
     [shots, "final", "clip a speed 9.5", "clip b speed 1000%", "clip c speed 200/1"],
     () => {
       expect run_command("list cut --spare 0")
@@ -715,7 +685,7 @@ test "one shot's files don't count for another whose name ends theirs" with scen
   lines = [
     "rate 24", "shot chase 1-2", "shot ep2/chase 1-2", "final", "clip chase", "clip ep2/chase",
   ]
-  with_rendered(lines, "renders/ep2/chase.1.exr\nrenders/ep2/chase.2.exr\n", () => {
+  with_files(lines, "renders/ep2/chase.1.exr\nrenders/ep2/chase.2.exr\n", () => {
     expect run_command("list cut --rendered done") == CommandResult { stdout: "chase 1-2\n" }
     expect run_command("holes cut --rendered done")
       == CommandResult { exit_code: 1, stdout: "00:00:00:00 00:00:00:02 chase 1-2\n" }
@@ -735,7 +705,7 @@ test "a path whose shot lacks the frame is a stray under that shot's name" with 
     retake ep2/chase 4-5
 
     """
-  with_rendered(lines, rendered, () => {
+  with_files(lines, rendered, () => {
     stdout = """
       never rendered, on screen: 6 frames
         chase 1-2,5-6
@@ -771,7 +741,7 @@ test "with a generated rendered list, each command prints what the models say" (
   spare = Int(drawn) % 10
   watched = model.watch(cuts)
   wanted = model.frames_to_render(watched, spare)
-  with_rendered([style.write(cuts)], generated.write(), () => {
+  with_files([style.write(cuts)], generated.write(), () => {
     // Each bad retake is refused in turn, and then taken out.
     var farm = copy generated
     while farm.first_bad_retake(cuts) is some(index) {
@@ -809,21 +779,18 @@ test "with a generated rendered list, each command prints what the models say" (
 }
 
 test "the old mapping rounds between a sequence's speed and its clip's" with scenarios {
-  with_cut_list(
-    ["shot a 1-12", "sequence s", "clip a speed 2", "final", "clip s speed 1.5"],
-    () => {
-      stdout = """
-        never rendered, on screen: 1 frame
-          a 4
-        never rendered, spare: 1 frame
-          a 11
-        rendered needlessly: 2 frames
-          a 3,9
+  with_files(["shot a 1-12", "sequence s", "clip a speed 2", "final", "clip s speed 1.5"], () => {
+    stdout = """
+      never rendered, on screen: 1 frame
+        a 4
+      never rendered, spare: 1 frame
+        a 11
+      rendered needlessly: 2 frames
+        a 3,9
 
-        """
-      expect run_command("compare cut --spare 1") == CommandResult { exit_code: 1, stdout }
-    },
-  )
+      """
+    expect run_command("compare cut --spare 1") == CommandResult { exit_code: 1, stdout }
+  })
 }
 
 test "a clip inside a sequence may not show its first frame" with scenarios {
@@ -838,7 +805,7 @@ test "a clip inside a sequence may not show its first frame" with scenarios {
     "final",
     each("clip s", "clip back reverse"),
   ]
-  with_cut_list(lines, () => {
+  with_files(lines, () => {
     stdout = "0 a 1\n1 a 4\n2 a 7\n3 a 10\n4 b 2\n5 b 4\n6 b 6\n7 b 8\n8 b 10\n"
     expect run_command("frames cut") == CommandResult { stdout }
   })
@@ -854,7 +821,7 @@ test "a path counts with any extension, and after a word that only looks like re
     Retake 5
 
     """
-  with_rendered(["shot chase 1-8", "final", "clip chase"], rendered, () => {
+  with_files(["shot chase 1-8", "final", "clip chase"], rendered, () => {
     stdout = """
       never rendered, on screen: 4 frames
         chase 5-8
@@ -871,7 +838,7 @@ test "a path counts with any extension, and after a word that only looks like re
 test "a byte order mark that starts a rendered list is kept if it begins a shot's name"
     with scenarios {
   lines = ["shot a 1-3", "shot \u{feff}a 1-3", "final", "clip a", "clip \u{feff}a"]
-  with_rendered(lines, "\u{feff}a 1-2\na 3\n", () => {
+  with_files(lines, "\u{feff}a 1-2\na 3\n", () => {
     expect run_command("list cut --rendered done")
       == CommandResult { stdout: "a 1-2\n\u{feff}a 3\n" }
   })
@@ -880,7 +847,7 @@ test "a byte order mark that starts a rendered list is kept if it begins a shot'
 test "ranges, a retake and paths with spaces are told apart, in a file from Windows"
     with scenarios {
   rendered = "\u{feff}a 1-6\r\nretake a 2-5\r\nmy show/a.2.exr\r\nmy big show/a.3.exr"
-  with_rendered(["rate 24", "shot a 1-6", "final", "clip a"], rendered, () => {
+  with_files(["rate 24", "shot a 1-6", "final", "clip a"], rendered, () => {
     expect run_command("holes cut --rendered done")
       == CommandResult { exit_code: 1, stdout: "00:00:00:03 00:00:00:05 a 4-5\n" }
   })
@@ -888,7 +855,7 @@ test "ranges, a retake and paths with spaces are told apart, in a file from Wind
 
 test "a cut that's too long is reported before the lack of a rate, or a bad rendered list"
     with scenarios {
-  with_rendered(["shot a 1-5184001", "final", "clip a"], "a 9-6\n", () => {
+  with_files(["shot a 1-5184001", "final", "clip a"], "a 9-6\n", () => {
     stderr = "retime: line 3: the final cut is longer than 5,184,000 frames\n"
     expect run_command("holes cut --rendered done") == CommandResult { exit_code: 2, stderr }
   })
@@ -896,7 +863,7 @@ test "a cut that's too long is reported before the lack of a rate, or a bad rend
 
 test "a retake's misspelt name is reported before its bad range" with scenarios {
   lines = ["rate 24", "shot chase 1-9", "final", "clip chase"]
-  with_rendered(lines, "chase 1-9\nretake chsae 9-6\n", () => {
+  with_files(lines, "chase 1-9\nretake chsae 9-6\n", () => {
     expect_refusal(2, "no shot is named chsae")
   })
 }
