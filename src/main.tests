@@ -626,6 +626,15 @@ test "a retake's range may be partly outside its shot, but can't step over it" w
 }
 
 test "a misspelt name is still a stray on a line that's no retake" with scenarios {
+  with_files([one_second], "chase 1025-1048\nchsae 1028\n", () => {
+    expect run_command("compare cut --rendered done --spare 0") == CommandResult {
+      exit_code: 1,
+      stdout: no_differences + "not in any shot: 1 frame\n  chsae 1028\n",
+    }
+  })
+}
+
+test "a retake with no name is refused, though a misspelt name above it isn't" with scenarios {
   with_files([one_second], "chase 1001-1120\nchsae 1028\nretake 1028-1040\n", () => {
     expect_refusal(3, "expected retake NAME RANGES, but there's no name before 1028-1040")
   })
