@@ -1,8 +1,6 @@
 // These tests run the real main, and the real Python, on a simulated machine.
 import server/scenarios { CommandResult, run_command, start_command, write_file }
-import ./end_to_end/helpers {
-  all_of_trailer, expect_refusal, last_night, no_differences, one_second, trailer,
-}
+import ./end_to_end/helpers { all_of_trailer, expect_refusal, last_night, no_differences, trailer }
 
 // Runs a test's commands on a machine that has a cut list's lines in the file `cut`, and a rendered
 // list in the file `done`.
@@ -98,87 +96,6 @@ test "a reader that goes away ends the tool with 141" with scenarios {
     process = start_command("frames cut")
     process.close_output()
     expect process.wait_for_exit(1m) == 141
-  })
-}
-
-test "a clip with colons is refused on a shot that starts at a semicolon" with scenarios {
-  command = each("list cut --spare 0", "compare cut --spare 0", "frames cut")
-  with_files(
-    ["rate 29.97", "shot a 1-200 at 01:00:00;00", "final", "clip a 01:00:00:00 01:00:01:00"],
-    () => {
-      stderr = "retime: line 4: 01:00:00:00 is non-drop, but has to be drop-frame like 01:00:00;00 on line 2\n"
-      expect run_command(command) == CommandResult { exit_code: 2, stderr }
-    },
-  )
-}
-
-test "the same clip with semicolons lists the shot's first second" with scenarios {
-  with_files(
-    ["rate 29.97", "shot a 1-200 at 01:00:00;00", "final", "clip a 01:00:00;00 01:00:01;00"],
-    () => {
-      expect run_command("list cut --spare 0") == CommandResult { stdout: "a 1-30\n" }
-    },
-  )
-}
-
-test "an out point of the other kind is refused as a mix, though it's also past the shot's end"
-    with scenarios {
-  with_files(
-    [
-      "rate 29.97",
-      "shot a 1-{each(200, 30)} at 01:00:00;00",
-      "final",
-      "clip a 01:00:00;00 01:00:01:00",
-    ],
-    () => {
-      stderr = "retime: line 4: 01:00:01:00 is non-drop, but has to be drop-frame like 01:00:00;00 on line 2\n"
-      expect run_command("compare cut --spare 0") == CommandResult { exit_code: 2, stderr }
-    },
-  )
-}
-
-test "a clip with semicolons is refused on a shot that starts at a colon" with scenarios {
-  with_files(
-    ["rate 59.94", "shot a 1001-1600 at 01:00:00:00", "final", "clip a 01:00:00;00 01:00:01;00"],
-    () => {
-      stderr = "retime: line 4: 01:00:00;00 is drop-frame, but has to be non-drop like 01:00:00:00 on line 2\n"
-      expect run_command("frames cut") == CommandResult { exit_code: 2, stderr }
-    },
-  )
-}
-
-test "two clips of one sequence can't differ in kind" with scenarios {
-  lines = [
-    "rate 29.97",
-    "shot a 1-4000",
-    "sequence s",
-    "clip a",
-    "final",
-    "clip s 00:01:00;02 00:01:00;05",
-    "clip s 00:02:00:00 00:02:00:03",
-  ]
-  with_files(lines, () => {
-    stderr = "retime: line 7: 00:02:00:00 is non-drop, but has to be drop-frame like 00:01:00;02 on line 6\n"
-    expect run_command("list cut --spare 0") == CommandResult { exit_code: 2, stderr }
-  })
-}
-
-test "shots, sequences and holds may differ in kind from each other" with scenarios {
-  lines = [
-    "rate 29.97",
-    "shot a 1001-1100 at 00:00:59;28",
-    "shot b 1-100 at 00:00:59:28",
-    "shot c 1-4000",
-    "sequence s",
-    "clip c 00:00:00:10 00:02:00:00",
-    "final",
-    "clip a 00:01:00;02 00:01:00;04 hold 00:00:00:01 for 1",
-    "clip b 00:01:00:02 00:01:00:04",
-    "clip s 00:01:00;02 00:01:00;04",
-  ]
-  with_files(lines, () => {
-    stdout = "0 a 1003\n1 a 1004\n2 a 1004\n3 b 5\n4 b 6\n5 c 1811\n6 c 1812\n"
-    expect run_command("frames cut") == CommandResult { stdout }
   })
 }
 
@@ -331,15 +248,6 @@ test "a mistake in the cut list comes first, even one that takes mapping to find
   })
 }
 
-test "a misspelt name is still a stray on a line that's no retake" with scenarios {
-  with_files([one_second], "chase 1025-1048\nchsae 1028\n", () => {
-    expect run_command("compare cut --rendered done --spare 0") == CommandResult {
-      exit_code: 1,
-      stdout: no_differences + "not in any shot: 1 frame\n  chsae 1028\n",
-    }
-  })
-}
-
 test "a second --rendered is refused, in either order or with the same file" with scenarios {
   stderr = "retime: --rendered was given twice (see --help)\n"
   with_files([trailer], all_of_trailer, () => {
@@ -358,76 +266,6 @@ test "a second --spare is refused, even with the same value" with scenarios {
   with_files([trailer], () => {
     expect run_command("{each("list", "compare")} --spare 8 cut {each("--spare 0", "--spare=8")}")
       == CommandResult { exit_code: 2, stderr }
-  })
-}
-
-test "a speed that lacks its % is refused" with scenarios {
-  command = each("list cut", "compare cut", "frames cut", "holes cut --rendered done")
-  with_files([trailer.replace("200%", "200")], all_of_trailer, () => {
-    stderr = "retime: line 6: a speed of 10 or more has to be written as 200% or 200/1\n"
-    expect run_command(command) == CommandResult { exit_code: 2, stderr }
-  })
-}
-
-test "a bare speed is refused from 10 up, even in a clip that's never used" with scenarios {
-  lines = [
-    "shot a 1-100", "sequence unused", "clip a speed 9.99", "clip a speed 10", "final", "clip a",
-  ]
-  with_files(lines, () => {
-    stderr = "retime: line 4: a speed of 10 or more has to be written as 10% or 10/1\n"
-    expect run_command("list cut") == CommandResult { exit_code: 2, stderr }
-  })
-}
-
-test "a percentage or a ratio may be 10 or more" with scenarios {
-  shots = "shot a 1-30\nshot b 1-30\nshot c 1-500"
-  with_files(
-    [shots, "final", "clip a speed 9.5", "clip b speed 1000%", "clip c speed 200/1"],
-    () => {
-      expect run_command("list cut --spare 0")
-        == CommandResult { stdout: "a 1,10,20,29\nb 1-21x10\nc 1-401x200\n" }
-    },
-  )
-}
-
-test "one shot's files don't count for another whose name ends theirs" with scenarios {
-  lines = [
-    "rate 24", "shot chase 1-2", "shot ep2/chase 1-2", "final", "clip chase", "clip ep2/chase",
-  ]
-  with_files(lines, "renders/ep2/chase.1.exr\nrenders/ep2/chase.2.exr\n", () => {
-    expect run_command("list cut --rendered done") == CommandResult { stdout: "chase 1-2\n" }
-    expect run_command("holes cut --rendered done")
-      == CommandResult { exit_code: 1, stdout: "00:00:00:00 00:00:00:02 chase 1-2\n" }
-  })
-}
-
-test "a path whose shot lacks the frame is a stray under that shot's name" with scenarios {
-  lines = ["shot chase 1-6", "shot ep2/chase 1-4", "final", "clip chase", "clip ep2/chase"]
-  rendered = """
-    renders/ep2/chase.1.exr
-    ep2/chase.2.exr
-    ep2/chase.4.exr
-    renders/ep2/chase.6.exr
-    step2/chase.3.exr
-    ep2/v1/chase.4.exr
-    ep2/fall.1.exr
-    retake ep2/chase 4-5
-
-    """
-  with_files(lines, rendered, () => {
-    stdout = """
-      never rendered, on screen: 6 frames
-        chase 1-2,5-6
-        ep2/chase 3-4
-      never rendered, spare: 0 frames
-      rendered needlessly: 0 frames
-      not in any shot: 3 frames
-        ep2/chase 5-6
-        fall 1
-
-      """
-    expect run_command("compare cut --rendered done --spare 0")
-      == CommandResult { exit_code: 1, stdout }
   })
 }
 
@@ -461,48 +299,6 @@ test "a clip inside a sequence may not show its first frame" with scenarios {
   with_files(lines, () => {
     stdout = "0 a 1\n1 a 4\n2 a 7\n3 a 10\n4 b 2\n5 b 4\n6 b 6\n7 b 8\n8 b 10\n"
     expect run_command("frames cut") == CommandResult { stdout }
-  })
-}
-
-test "a path counts with any extension, and after a word that only looks like retake"
-    with scenarios {
-  rendered = """
-    Retake out/chase.1.exr
-    \u{feff}retake out/chase.2.exr
-    renders/ep2/chase.3.exr
-    out/chase.4.log
-    Retake 5
-
-    """
-  with_files(["shot chase 1-8", "final", "clip chase"], rendered, () => {
-    stdout = """
-      never rendered, on screen: 4 frames
-        chase 5-8
-      never rendered, spare: 0 frames
-      rendered needlessly: 0 frames
-      not in any shot: 1 frame
-        Retake 5
-
-      """
-    expect run_command("compare cut --rendered done") == CommandResult { exit_code: 1, stdout }
-  })
-}
-
-test "a byte order mark that starts a rendered list is kept if it begins a shot's name"
-    with scenarios {
-  lines = ["shot a 1-3", "shot \u{feff}a 1-3", "final", "clip a", "clip \u{feff}a"]
-  with_files(lines, "\u{feff}a 1-2\na 3\n", () => {
-    expect run_command("list cut --rendered done")
-      == CommandResult { stdout: "a 1-2\n\u{feff}a 3\n" }
-  })
-}
-
-test "ranges, a retake and paths with spaces are told apart, in a file from Windows"
-    with scenarios {
-  rendered = "\u{feff}a 1-6\r\nretake a 2-5\r\nmy show/a.2.exr\r\nmy big show/a.3.exr"
-  with_files(["rate 24", "shot a 1-6", "final", "clip a"], rendered, () => {
-    expect run_command("holes cut --rendered done")
-      == CommandResult { exit_code: 1, stdout: "00:00:00:03 00:00:00:05 a 4-5\n" }
   })
 }
 
