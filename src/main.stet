@@ -10,10 +10,8 @@ import ./cut_list { CutList }
 import ./mistake { Mistake }
 import ./old_mapping { OldMapping }
 import ./parser
-import ./render_list { RenderList }
 import ./rendered_list { RenderedList }
 import ./rendered_parser
-import ./report
 import ./shot { FrameCount }
 
 // Works out which frames of each shot to render for a retimed edit.
